@@ -1,0 +1,73 @@
+// A plain stack machine, which says what code should do. It calls nothing of the package's.
+import stacktrees { Instruction }
+import ./words { Word }
+
+pub data Call { name: Text, arguments: List<u64> }
+
+// What a run left behind. `computed` lists the calls that have no side effects.
+pub data Machine { stack: List<u64>, effects: List<Call> = [], computed: List<Call> = [] }
+
+pub data Underflow {}
+
+// Returns a stack of values that all differ.
+pub fn sample_inputs(count: Int) -> List<u64> { List.filled_by(count, at => mix(1, u64(at))) }
+
+pub fn run(code: [Instruction<Word>], inputs: [u64]) -> Machine {
+  var machine = Machine { stack: copy inputs }
+  for instruction in code {
+    match instruction {
+      :apply(word) => {
+        var arguments = List<u64>()
+        for _ in 0..word.shape.takes { arguments.insert(0, machine.remove(0)) }
+        results = machine.call(word, arguments)
+        machine.stack.extend(results)
+      }
+      :drop => _ = machine.remove(0)
+      :dup => machine.pick(0)
+      :over => machine.pick(1)
+      :pick(depth) => machine.pick(depth)
+      :swap => machine.roll(1)
+      :rot => machine.roll(2)
+      :roll(depth) => machine.roll(depth)
+    }
+  }
+
+  machine
+}
+
+// Each result is a hash of the call, and for a side effect, of how many came before it. So a wrong
+// operation, argument or order shows in the values.
+fn Machine.call(edit self, word: Word, arguments: [u64]) -> List<u64> {
+  var hash: u64 = 2
+  for byte in word.name.bytes { hash = mix(hash, byte) }
+  for argument in arguments { hash = mix(hash, argument) }
+  call = Call { name: word.name, arguments: copy arguments }
+  if word.shape.has_side_effects {
+    hash = mix(hash, u64(@effects.size))
+    @effects.push(call)
+  } else {
+    @computed.push(call)
+  }
+
+  List.filled_by(word.shape.gives, at => mix(hash, u64(at)))
+}
+
+fn Machine.remove(edit self, depth: Int) -> u64 {
+  if depth >= @stack.size { fail Underflow {} }
+  @stack.remove(@stack.size - 1 - depth)
+}
+
+fn Machine.pick(edit self, depth: Int) {
+  value = @stack.get(@stack.size - 1 - depth) else fail Underflow {}
+  @stack.push(value)
+}
+
+fn Machine.roll(edit self, depth: Int) {
+  value = @remove(depth)
+  @stack.push(value)
+}
+
+fn mix(hash: u64, value: u64) -> u64 {
+  mixed = ((hash *% 0x9e37_79b9_7f4a_7c15) +% value) *% 0xbf58_476d_1ce4_e5b9
+  mixed ^ (mixed >> 31)
+}
