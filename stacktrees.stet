@@ -3,6 +3,8 @@
 
 pub module
 
+import ./steps/printing
+
 // How many values an operation pops and pushes.
 //
 // An operation without side effects may be moved, and is left out if nothing uses its results. So
@@ -52,4 +54,33 @@ fn stack_effect<Op: Operation>(instruction: Instruction<Op>) -> (Int, Int) {
     :pick(depth) => (depth + 1, depth + 2)
     :roll(depth) => (depth + 1, depth + 1)
   }
+}
+
+pub type Expression<Op: Operation> =
+  | input(Size)  // Input 0 is the deepest on the stack.
+  | temporary(Size)
+  | call(Op, List<Expression<Op>>)  // The arguments are evaluated from left to right.
+
+// Evaluates an expression, and gives each of its values to a temporary, or drops it for a none.
+// This is the only place for a call that doesn't give exactly one value.
+pub data Statement<Op: Operation> { targets: List<Size?>, value: Expression<Op> }
+
+// The statements run in order, and then the results are evaluated from left to right. The results
+// replace the inputs on the stack, with the last one on top.
+pub data Trees<Op: Operation> {
+  input_count: Size,
+  statements: List<Statement<Op>>,
+  results: List<Expression<Op>>,
+}
+
+pub Expression<Op: Operation + Shown> is Shown {
+  fn text(self) -> Text { printing.expression_text(self) }
+}
+
+pub Statement<Op: Operation + Shown> is Shown {
+  fn text(self) -> Text { printing.statement_text(self) }
+}
+
+pub Trees<Op: Operation + Shown> is Shown {
+  fn text(self) -> Text { printing.trees_text(self) }
 }

@@ -1,5 +1,5 @@
 // A small stack language for the tests.
-import stacktrees { Instruction, Operation, Signature }
+import stacktrees { Expression, Instruction, Operation, Signature }
 
 pub data Word { name: Text, shape: Signature }
 
@@ -93,4 +93,8 @@ pub fn code_of(sketches: [Sketch]) -> Code {
 
 fn numbered(at: Int, takes: Size, gives: Size, has_side_effects: Bool) -> Instruction<Word> {
   :apply(Word { name: "op{at}", shape: Signature { takes, gives, has_side_effects } })
+}
+
+pub fn call(name: Str, arguments: [Expression<Word>] = []) -> Expression<Word> {
+  :call(word(name), copy arguments)
 }

@@ -1,0 +1,21 @@
+import stacktrees { Statement, Trees }
+import ./words { Word, call }
+
+test "a constant has no parentheses, and any other call does" {
+  expect "{call("add", [call("3"), call("neg", [call("read")])])}" == "add(3, neg(read()))"
+}
+
+test "trees have a line for each statement, and one for the results" {
+  trees = Trees<Word> {
+    input_count: 2,
+    statements: [
+      Statement { targets: [none, 0], value: call("divmod", [:input(0), :input(1)]) },
+      Statement { targets: [], value: call("print", [:temporary(0)]) },
+    ],
+    results: [:temporary(0), call("1")],
+  }
+
+  expect "{trees}" == "_, t0 = divmod(in0, in1)\nprint(t0)\nreturn t0, 1"
+}
+
+expect "{Trees<Word> { input_count: 0, statements: [], results: [] }}" == "return"
