@@ -3,6 +3,9 @@
 
 pub module
 
+import ./steps/building
+import ./steps/dataflow
+import ./steps/planning
 import ./steps/printing
 
 // How many values an operation pops and pushes.
@@ -71,6 +74,23 @@ pub data Trees<Op: Operation> {
   input_count: Size,
   statements: List<Statement<Op>>,
   results: List<Expression<Op>>,
+}
+
+// Trees are walked by recursion, here and in most callers, so their depth has to fit on the stack.
+pub const deepest_nesting = 1000
+
+// How many calls enclose one another. A call without arguments is a leaf, and doesn't count.
+pub type Nesting = Int where 1 <= it <= deepest_nesting
+
+// Returns trees that do what the code does. A value is only named if it's used more than once, is
+// one of its call's several results, would otherwise move a side effect out of order, or would be
+// nested deeper than `max_nesting`.
+pub fn to_trees<Op: Operation>(
+  code: [Instruction<Op>],
+  max_nesting: Nesting = deepest_nesting,
+) -> Trees<Op> {
+  flow = dataflow.dataflow_of(code)
+  building.trees_of(flow, planning.plan_of(flow, max_nesting))
 }
 
 pub Expression<Op: Operation + Shown> is Shown {

@@ -1,5 +1,6 @@
-// A plain stack machine, which says what code should do. It calls nothing of the package's.
-import stacktrees { Instruction }
+// A plain stack machine, which says what code and trees should do. It calls nothing of the
+// package's.
+import stacktrees { Expression, Instruction, Trees }
 import ./words { Word }
 
 pub data Call { name: Text, arguments: List<u64> }
@@ -33,6 +34,52 @@ pub fn run(code: [Instruction<Word>], inputs: [u64]) -> Machine {
   }
 
   machine
+}
+
+pub fn evaluate(trees: Trees<Word>, inputs: [u64]) -> Machine {
+  var machine = Machine { stack: [] }, temporaries = Map<Size, u64>()
+  for statement in trees.statements {
+    values = machine.values_of(statement.value, inputs, temporaries)
+    if values.size != statement.targets.size { panic("each value should have a target") }
+    for at, target in statement.targets {
+      if target is some(number) { temporaries[number] = values[at] }
+    }
+  }
+
+  results = machine.value_of_each(trees.results, inputs, temporaries)
+  Machine { ..machine, stack: results }
+}
+
+fn Machine.values_of(
+  edit self,
+  expression: Expression<Word>,
+  inputs: [u64],
+  temporaries: Map<Size, u64>,
+) -> List<u64> {
+  match expression {
+    :input(number) => [inputs[number]]
+    :temporary(number) => [temporaries.get(number) else panic("t{number} should be defined")]
+    :call(word, arguments) => {
+      if arguments.size != word.shape.takes { panic("{word} should have all its arguments") }
+      values = @value_of_each(arguments, inputs, temporaries)
+      @call(word, values)
+    }
+  }
+}
+
+fn Machine.value_of_each(
+  edit self,
+  expressions: [Expression<Word>],
+  inputs: [u64],
+  temporaries: Map<Size, u64>,
+) -> List<u64> {
+  var values = List<u64>()
+  for expression in expressions {
+    [value] = @values_of(expression, inputs, temporaries) else panic("it should give one value")
+    values.push(value)
+  }
+
+  values
 }
 
 // Each result is a hash of the call, and for a side effect, of how many came before it. So a wrong

@@ -1,0 +1,68 @@
+import stacktrees { Nesting, deepest_nesting, inputs_needed, to_trees }
+import ./machine { evaluate, run, sample_inputs }
+import ./words { Sketch, code_of, parse }
+
+fn trees(source: Str, max_nesting: Nesting = deepest_nesting) -> Text {
+  "{to_trees(parse(source), max_nesting)}".replace("\n", "; ")
+}
+
+test "values that are used once are nested" {
+  expect trees("") == "return"
+  expect trees("1 2 add 3 mul") == "return mul(add(1, 2), 3)"
+  expect trees("swap sub") == "return sub(in1, in0)"
+  expect trees("1 2 swap sub") == "return sub(2, 1)"
+  expect trees("rot") == "return in1, in2, in0"
+  expect trees("read key sub print") == "print(sub(read(), key())); return"
+  expect trees("read key swap neg swap sub") == "return sub(neg(read()), key())"
+  expect trees("1 2 add tick neg") == "tick(); return neg(add(1, 2))"
+}
+
+test "a duplicated result is named, if both copies are used" {
+  expect trees("add dup mul") == "t0 = add(in0, in1); return mul(t0, t0)"
+  expect trees("2 dup") == "t0 = 2; return t0, t0"
+  expect trees("read dup print") == "t0 = read(); print(t0); return t0"
+  expect trees("dup mul") == "return mul(in0, in0)"
+  expect trees("read dup drop neg") == "return neg(read())"
+  expect trees("read dup neg drop") == "return read()"
+}
+
+test "a side effect is named where nesting it would change the order" {
+  expect trees("read key swap sub") == "t0 = read(); return sub(key(), t0)"
+  expect trees("read key swap") == "t0 = read(); return key(), t0"
+  expect trees("dup load swap 0 store") == "t0 = load(in0); store(in0, 0); return t0"
+  expect trees("read neg tick") == "t0 = read(); tick(); return neg(t0)"
+  expect trees("read key dup mul add") == "t0 = read(); t1 = key(); return add(t0, mul(t1, t1))"
+}
+
+test "a dropped result keeps its side effects, and nothing else" {
+  expect trees("read drop") == "_ = read(); return"
+  expect trees("read key add neg drop") == "_ = read(); _ = key(); return"
+  expect trees("add drop") == "return"
+  expect trees("divmod drop drop") == "return"
+}
+
+test "a call with several results has a statement" {
+  expect trees("divmod sub") == "t0, t1 = divmod(in0, in1); return sub(t0, t1)"
+  expect trees("divmod swap drop") == "_, t0 = divmod(in0, in1); return t0"
+  expect trees("mouse drop drop") == "_, _ = mouse(); return"
+}
+
+test "an expression that would be too deep is split" {
+  expect trees("1 add 2 mul 3 sub", 1) == "t0 = add(in0, 1); t1 = mul(t0, 2); return sub(t1, 3)"
+  expect trees("1 add 2 mul 3 sub", 2) == "t0 = add(in0, 1); return sub(mul(t0, 2), 3)"
+  expect to_trees(parse("neg ".repeat(1000))).statements.size == 0
+  expect to_trees(parse("neg ".repeat(1001))).statements.size == 1
+}
+
+test "the trees do what the code does" (sketches: List<Sketch>, max_nesting: Nesting) {
+  code = code_of(sketches)
+  recovered = to_trees(code, max_nesting)
+  expect recovered.input_count == inputs_needed(code)
+
+  inputs = sample_inputs(recovered.input_count)
+  expected = run(code, inputs)
+  actual = evaluate(recovered, inputs)
+  expect actual.stack == expected.stack and actual.effects == expected.effects
+  expect Set.of(actual.computed.map(call => call.name)).size == actual.computed.size
+  expect actual.computed.all(call => expected.computed.has(call))
+}
