@@ -104,3 +104,40 @@ pub Statement<Op: Operation + Shown> is Shown {
 pub Trees<Op: Operation + Shown> is Shown {
   fn text(self) -> Text { printing.trees_text(self) }
 }
+
+// `statement` is the position of the first one that's wrong, or none if it's the results that are.
+pub data InvalidTrees { statement: Size?, problem: Problem }
+
+// Where a problem has two counts, the first is the one that was expected.
+pub type Problem =
+  | no_such_input(Size)
+  | undefined_temporary(Size)
+  | redefined_temporary(Size)
+  | wrong_argument_count(Size, Size)
+  | wrong_value_count(Size, Size)
+  | too_deep
+
+InvalidTrees is Shown {
+  fn text(self) -> Text {
+    if @statement is some(at) {
+      "in statement {at}, {@problem}"
+    } else {
+      "in the results, {@problem}"
+    }
+  }
+}
+
+Problem is Shown {
+  fn text(self) -> Text {
+    match self {
+      :no_such_input(number) => "there is no input in{number}"
+      :undefined_temporary(number) => "t{number} is used before it's defined"
+      :redefined_temporary(number) => "t{number} is defined twice"
+      :wrong_argument_count(takes, found) =>
+        "an operation takes {takes.with_noun("argument", "arguments")}, but has {found}"
+      :wrong_value_count(wanted, given) =>
+        "an expression should give {wanted.with_noun("value", "values")}, but gives {given}"
+      :too_deep => "calls are nested more than {deepest_nesting} deep"
+    }
+  }
+}
