@@ -5,6 +5,8 @@ pub module
 
 import ./steps/building
 import ./steps/dataflow
+import ./steps/emitting
+import ./steps/flattening
 import ./steps/planning
 import ./steps/printing
 
@@ -103,6 +105,12 @@ pub Statement<Op: Operation + Shown> is Shown {
 
 pub Trees<Op: Operation + Shown> is Shown {
   fn text(self) -> Text { printing.trees_text(self) }
+}
+
+// Returns stack code that does what the trees do. It keeps inputs and temporaries on the stack, so
+// it may use any of the shuffles.
+pub fn to_code<Op: Operation>(trees: Trees<Op>) -> List<Instruction<Op>> fails InvalidTrees {
+  emitting.code_of(flattening.flatten(trees))
 }
 
 // `statement` is the position of the first one that's wrong, or none if it's the results that are.

@@ -1,0 +1,42 @@
+import stacktrees {
+  Expression, InvalidTrees, Nesting, Statement, Trees, inputs_needed, to_code, to_trees,
+}
+import ./machine { evaluate, run, sample_inputs }
+import ./words { Sketch, Word, call, code_of }
+
+test "trees that were written by hand may use any numbers, aliases and unused names" {
+  trees = Trees<Word> {
+    input_count: 3,
+    statements: [
+      Statement { targets: [90], value: :input(2) },
+      Statement { targets: [5, 4], value: call("divmod", [:temporary(90), call("read")]) },
+      Statement { targets: [none], value: :temporary(4) },
+      Statement { targets: [], value: call("store", [:input(0), :temporary(4)]) },
+    ],
+    results: [:temporary(4), call("load", [:temporary(90)]), :input(0)],
+  }
+
+  expect run(to_code(trees), sample_inputs(3)) == evaluate(trees, sample_inputs(3))
+}
+
+test "invalid trees give no code" {
+  trees = Trees<Word> { input_count: 0, statements: [], results: [:input(0)] }
+  expect to_code(trees) fails InvalidTrees { statement: none, problem: :no_such_input(0) }
+}
+
+test "the code does exactly what the trees do" (sketches: List<Sketch>, max_nesting: Nesting) {
+  trees = to_trees(code_of(sketches), max_nesting)
+  inputs = sample_inputs(trees.input_count)
+  expect run(to_code(trees), inputs) == evaluate(trees, inputs)
+}
+
+test "a round trip leaves the same stack, even with spare values below" (
+  sketches: List<Sketch>,
+  spare: u8,
+) {
+  code = code_of(sketches)
+  inputs = sample_inputs(inputs_needed(code) + spare)
+  expected = run(code, inputs)
+  actual = run(to_code(to_trees(code)), inputs)
+  expect actual.stack == expected.stack and actual.effects == expected.effects
+}
