@@ -9,6 +9,7 @@ import ./steps/emitting
 import ./steps/flattening
 import ./steps/planning
 import ./steps/printing
+import ./steps/tidying
 
 // How many values an operation pops and pushes.
 //
@@ -110,7 +111,7 @@ pub Trees<Op: Operation + Shown> is Shown {
 // Returns stack code that does what the trees do. It keeps inputs and temporaries on the stack, so
 // it may use any of the shuffles.
 pub fn to_code<Op: Operation>(trees: Trees<Op>) -> List<Instruction<Op>> fails InvalidTrees {
-  emitting.code_of(flattening.flatten(trees))
+  tidying.tidy(emitting.code_of(flattening.flatten(trees)))
 }
 
 // `statement` is the position of the first one that's wrong, or none if it's the results that are.

@@ -2,7 +2,39 @@ import stacktrees {
   Expression, InvalidTrees, Nesting, Statement, Trees, inputs_needed, to_code, to_trees,
 }
 import ./machine { evaluate, run, sample_inputs }
-import ./words { Sketch, Word, call, code_of }
+import ./words { Code, Sketch, Word, call, code_of, parse }
+
+fn round_trip(source: Str) -> Code { to_code(to_trees(parse(source))) }
+
+test "code that's already plain comes back as it was" {
+  source = each(
+    "",
+    "add",
+    "add add add",
+    "1 2 add 3 mul",
+    "swap sub",
+    "dup mul",
+    "dup 1 add",
+    "dup print",
+    "rot",
+    "roll:5",
+    "drop",
+    "swap drop",
+    "read drop",
+    "read key swap sub",
+    "divmod sub",
+    "add dup mul",
+    "clamp",
+  )
+  expect round_trip(source) == parse(source)
+}
+
+test "work that makes no difference doesn't come back" {
+  expect round_trip("swap swap") == []
+  expect round_trip("1 2 add drop") == []
+  expect round_trip("1 2 swap sub") == parse("2 1 sub")
+  expect round_trip("read dup drop") == parse("read")
+}
 
 test "trees that were written by hand may use any numbers, aliases and unused names" {
   trees = Trees<Word> {
