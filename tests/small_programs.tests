@@ -1,0 +1,85 @@
+// Tries every short program, since the mistakes to fear need only a few instructions in a rare
+// order.
+import stacktrees { Expression, Nesting, Trees, to_code, to_trees }
+import ./machine { evaluate, run, sample_inputs }
+import ./words { Code, Sketch, Word, code_of, parse }
+
+const alphabet = "1 neg sub divmod read load print tick drop dup swap rot"
+
+// Calls `check` with each program of `length` instructions that starts with `start`.
+fn for_each_program<E>(start: Code, length: Int, check: fn(Code) fails E) fails E {
+  choices = parse(alphabet)
+  for number in 0..choices.size.pow(length - start.size) {
+    var code = copy start, digits = number
+    while code.size < length {
+      code.push(choices[digits % choices.size])
+      digits /= choices.size
+    }
+
+    for at, edit instruction in code {
+      if edit instruction is :apply(word) { word.name.add("@{at}") }
+    }
+
+    check(code)
+  }
+}
+
+fn check_both_ways(code: Code, max_nesting: Nesting) {
+  trees = to_trees(code, max_nesting)
+  inputs = sample_inputs(trees.input_count)
+  expected = run(code, inputs)
+  actual = evaluate(trees, inputs)
+  expect actual.stack == expected.stack and actual.effects == expected.effects
+  expect Set.of(actual.computed.map(call => call.name)).size == actual.computed.size
+  expect run(to_code(trees), inputs) == actual
+}
+
+test "every program of five instructions means the same as trees, and as code again" {
+  set_time_limit(120s)
+  for_each_program(parse(each(alphabet.words().list())), 5, code => check_both_ways(code, 1000))
+}
+
+test "so does every program of four, when nothing may be nested" {
+  for_each_program([], 4, code => check_both_ways(code, 1))
+}
+
+test "no name could be replaced by its expression without changing the side effects" {
+  set_time_limit(120s)
+  start = parse(each("read read", "read load", "1 load"))
+  for_each_program(start, 6, code => check_names_are_needed(to_trees(code)))
+}
+
+test "nor could one in a longer program" (sketches: List<Sketch>) {
+  check_names_are_needed(to_trees(code_of(sketches)))
+}
+
+fn check_names_are_needed(trees: Trees<Word>) {
+  inputs = sample_inputs(trees.input_count)
+  for at, statement in trees.statements {
+    [some(number)] = statement.targets else continue
+    var shorter = copy trees, use_count = 0
+    _ = shorter.statements.remove(at)
+    for edit other in shorter.statements {
+      use_count += substitute(edit other.value, number, statement.value)
+    }
+
+    for edit result in shorter.results {
+      use_count += substitute(edit result, number, statement.value)
+    }
+
+    expect use_count > 1 or evaluate(shorter, inputs).effects != evaluate(trees, inputs).effects
+  }
+}
+
+// Returns how many uses of the temporary it replaced.
+fn substitute(edit expression: Expression<Word>, number: Size, value: Expression<Word>) -> Int {
+  if expression == :temporary(number) {
+    expression = value
+    return 1
+  }
+
+  :call(_, arguments) = edit expression else return 0
+  var count = 0
+  for edit argument in arguments { count += substitute(edit argument, number, value) }
+  count
+}
