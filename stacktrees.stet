@@ -96,6 +96,10 @@ pub fn to_trees<Op: Operation>(
   building.trees_of(flow, planning.plan_of(flow, max_nesting))
 }
 
+pub Instruction<Op: Operation + Shown> is Shown {
+  fn text(self) -> Text { printing.instruction_text(self) }
+}
+
 pub Expression<Op: Operation + Shown> is Shown {
   fn text(self) -> Text { printing.expression_text(self) }
 }

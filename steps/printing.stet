@@ -1,6 +1,20 @@
-// Writes trees as text, with a line for each statement and a last one for the results.
-import ../stacktrees { Expression, Operation, Signature, Statement, Trees }
+// Writes instructions and trees as text.
+import ../stacktrees { Expression, Instruction, Operation, Signature, Statement, Trees }
 
+pub fn instruction_text<Op: Operation + Shown>(instruction: Instruction<Op>) -> Text {
+  match instruction {
+    :apply(op) => "{op}"
+    :drop => "drop"
+    :dup => "dup"
+    :over => "over"
+    :swap => "swap"
+    :rot => "rot"
+    :pick(depth) => "pick({depth})"
+    :roll(depth) => "roll({depth})"
+  }
+}
+
+// Each statement has a line, and the last one is for the results.
 pub fn trees_text<Op: Operation + Shown>(trees: Trees<Op>) -> Text {
   var out = ""
   for statement in trees.statements { out.add("{statement_text(statement)}\n") }

@@ -1,5 +1,5 @@
 import stacktrees { Statement, Trees }
-import ./words { Word, call }
+import ./words { Word, call, parse }
 
 test "a constant has no parentheses, and any other call does" {
   expect "{call("add", [call("3"), call("neg", [call("read")])])}" == "add(3, neg(read()))"
@@ -19,3 +19,10 @@ test "trees have a line for each statement, and one for the results" {
 }
 
 expect "{Trees<Word> { input_count: 0, statements: [], results: [] }}" == "return"
+
+test "an instruction is shown by its name" {
+  expect parse("3 drop dup over swap rot pick:2 roll:3")
+      .map(instruction => "{instruction}")
+      .join(" ")
+    == "3 drop dup over swap rot pick(2) roll(3)"
+}
