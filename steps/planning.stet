@@ -36,6 +36,8 @@ fn Plan.nest<Op: Operation>(
   room: Size,
   edit unplaced_effects: List<Size>,
 ) {
+  decreases room
+
   for source in reverse sources {
     :output(at, _) = source else continue
     call = calls[at]
