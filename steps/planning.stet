@@ -29,6 +29,7 @@ pub fn plan_of<Op: Operation>(flow: Dataflow<Op>, max_nesting: Nesting) -> Plan 
 }
 
 // Nests as many of the sources' calls as it can, up to `room` levels deep.
+// allow(deep-input): `room` is at most deepest_nesting.
 fn Plan.nest<Op: Operation>(
   edit self,
   calls: [Call<Op>],

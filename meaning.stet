@@ -1,0 +1,166 @@
+// What stack code and trees mean. The claims are written in these terms, and none of this is built.
+//
+// A value is symbolic: it records exactly how it was made. So if two runs end in the same state
+// here, they do for any inputs, and whatever the operations really compute.
+import ./stacktrees { Expression, Instruction, Operation, Statement, Trees }
+
+// An output has its call, the number of side effects before that call if it has any itself, and its
+// position among the call's results.
+pub spec type Value<Op: Operation> = input(Int) | output(Call<Op>, Int, Int)
+
+pub spec data Call<Op: Operation> { op: Op, arguments: List<Value<Op>> }
+
+// Some values, and the calls with side effects that have been made so far, in order.
+pub spec data State<Op: Operation> { values: List<Value<Op>>, effects: List<Call<Op>> }
+
+pub spec fn inputs<Op: Operation>(count: Int) -> [Value<Op>] {
+  claim result.size == max(count, 0)
+  claim every at, value in result { identical(value, Value<Op>.input(at)) }
+
+  if count <= 0 { [] } else { inputs<Op>(count - 1) + [Value<Op>.input(count - 1)] }
+}
+
+pub spec fn outputs<Op: Operation>(call: Call<Op>, moment: Int, count: Int) -> [Value<Op>] {
+  claim result.size == max(count, 0)
+  claim every at, value in result { identical(value, Value<Op>.output(call, moment, at)) }
+
+  if count <= 0 { return [] }
+  outputs(call, moment, count - 1) + [Value<Op>.output(call, moment, count - 1)]
+}
+
+// Calls an operation on all of a state's values.
+pub spec fn called<Op: Operation>(op: Op, before: State<Op>) -> State<Op> {
+  call = Call { op, arguments: before.values }
+  gives = op.signature().gives
+  if op.signature().has_side_effects {
+    State { values: outputs(call, before.effects.size, gives), effects: before.effects + [call] }
+  } else {
+    State { values: outputs(call, 0, gives), effects: before.effects }
+  }
+}
+
+// Stack code. Each function returns none if the stack is too short.
+
+pub spec fn run<Op: Operation>(code: [Instruction<Op>], input_count: Int) -> State<Op>? {
+  if code.size == 0 {
+    return State<Op> { values: inputs<Op>(input_count), effects: [] }
+  }
+
+  stepped(try run(code[..code.size - 1], input_count), code[code.size - 1])
+}
+
+pub spec fn stepped<Op: Operation>(state: State<Op>, instruction: Instruction<Op>) -> State<Op>? {
+  match instruction {
+    :apply(op) => applied(state, op)
+    :drop => dropped(state)
+    :dup => picked(state, 0)
+    :over => picked(state, 1)
+    :pick(depth) => picked(state, depth)
+    :swap => rolled(state, 1)
+    :rot => rolled(state, 2)
+    :roll(depth) => rolled(state, depth)
+  }
+}
+
+pub spec fn applied<Op: Operation>(state: State<Op>, op: Op) -> State<Op>? {
+  first = state.values.size - op.signature().takes
+  if first < 0 { return none }
+  after = called(op, State { ..state, values: state.values[first..] })
+  State { ..after, values: state.values[..first] + after.values }
+}
+
+pub spec fn dropped<Op: Operation>(state: State<Op>) -> State<Op>? {
+  if state.values.size == 0 { return none }
+  State { ..state, values: state.values[..state.values.size - 1] }
+}
+
+pub spec fn picked<Op: Operation>(state: State<Op>, depth: Int) -> State<Op>? {
+  at = state.values.size - 1 - depth
+  if not 0 <= at < state.values.size { return none }
+  State { ..state, values: state.values + [state.values[at]] }
+}
+
+pub spec fn rolled<Op: Operation>(state: State<Op>, depth: Int) -> State<Op>? {
+  at = state.values.size - 1 - depth
+  if not 0 <= at < state.values.size { return none }
+  State { ..state, values: state.values.without(at) + [state.values[at]] }
+}
+
+// Trees. Each function returns none if they use a name that isn't defined, define one twice, or
+// have the wrong number of arguments or values somewhere.
+
+pub spec data Scope<Op: Operation> { input_count: Int, temporaries: SpecMap<Int, Value<Op>> }
+
+pub spec data Progress<Op: Operation> { scope: Scope<Op>, effects: List<Call<Op>> }
+
+pub spec fn evaluate<Op: Operation>(trees: Trees<Op>) -> State<Op>? {
+  done = try after_statements(trees.statements, trees.input_count)
+  evaluate_each(trees.results, done.scope, done.effects)
+}
+
+pub spec fn after_statements<Op: Operation>(
+  statements: [Statement<Op>],
+  input_count: Int,
+) -> Progress<Op>? {
+  if statements.size == 0 {
+    return Progress<Op> {
+      scope: Scope<Op> { input_count, temporaries: SpecMap<Int, Value<Op>>() },
+      effects: [],
+    }
+  }
+
+  before = try after_statements(statements[..statements.size - 1], input_count)
+  last = statements[statements.size - 1]
+  state = try evaluate_one(last.value, before.scope, before.effects)
+  if state.values.size != last.targets.size { return none }
+  Progress {
+    scope: try with_targets(before.scope, last.targets, state.values),
+    effects: state.effects,
+  }
+}
+
+// Gives each target the value at the same position.
+pub spec fn with_targets<Op: Operation>(
+  scope: Scope<Op>,
+  targets: [Size?],
+  values: [Value<Op>],
+) -> Scope<Op>? {
+  if targets.size == 0 { return scope }
+  last = targets.size - 1
+  before = try with_targets(scope, targets[..last], values)
+  number = targets[last] else return before
+  if last >= values.size or before.temporaries.has(number) { return none }
+  Scope { ..before, temporaries: before.temporaries.with_entry(number, values[last]) }
+}
+
+pub spec fn evaluate_one<Op: Operation>(
+  expression: Expression<Op>,
+  scope: Scope<Op>,
+  effects: [Call<Op>],
+) -> State<Op>? {
+  match expression {
+    :input(number) => if number < scope.input_count {
+      State<Op> { values: [Value<Op>.input(number)], effects }
+    } else {
+      none
+    }
+    :temporary(number) => State<Op> { values: [try scope.temporaries.get(number)], effects }
+    :call(op, arguments) => {
+      if arguments.size != op.signature().takes { return none }
+      called(op, try evaluate_each(arguments, scope, effects))
+    }
+  }
+}
+
+// Evaluates expressions from left to right. Each has to give one value.
+pub spec fn evaluate_each<Op: Operation>(
+  expressions: [Expression<Op>],
+  scope: Scope<Op>,
+  effects: [Call<Op>],
+) -> State<Op>? {
+  if expressions.size == 0 { return State<Op> { values: [], effects } }
+  before = try evaluate_each(expressions[..expressions.size - 1], scope, effects)
+  last = try evaluate_one(expressions[expressions.size - 1], scope, before.effects)
+  if last.values.size != 1 { return none }
+  State { ..last, values: before.values + last.values }
+}
