@@ -1,26 +1,41 @@
 // Runs stack code symbolically. That removes the shuffles, and leaves the calls in their original
 // order, each knowing where its arguments come from.
+import ../meaning { State, Value, applied, called, picked, rolled, run, stepped }
 import ../stacktrees { Instruction, Operation, inputs_needed }
 
 // An output is given by its call's position, and then by its own among that call's results.
 pub type Source = input(Size) | output(Size, Size)
 
-pub data Call<Op: Operation> { op: Op, arguments: List<Source> }
+// `before` has the arguments' values, and the side effects that come before this call.
+pub data Call<Op: Operation> { op: Op, arguments: List<Source>, before: ProofOnly<State<Op>> }
 
 pub data Dataflow<Op: Operation> { input_count: Size, calls: List<Call<Op>>, stack: List<Source> }
 
 pub fn dataflow_of<Op: Operation>(code: [Instruction<Op>]) -> Dataflow<Op> {
+  claim result.is_sound() and identical(run(code, result.input_count), some(result.state()))
+
   input_count = Size(inputs_needed(code))
   stack = List.filled_by(input_count, number => Source.input(number))
   var flow = Dataflow<Op> { input_count, calls: [], stack }
-  for instruction in code { flow.step(instruction) }
+  prove identical(flow.state().values, meaning.inputs<Op>(input_count))
+  for at, instruction in code {
+    invariant flow.is_sound() and flow.input_count == input_count
+    invariant identical(run(code[..at], input_count), some(flow.state()))
+
+    flow.step(instruction)
+  }
+
   flow
 }
 
 fn Dataflow.step(edit self, instruction: Instruction<Op>) {
+  proved require @is_sound()
+  claim @is_sound() and @input_count == old @input_count
+  claim identical(stepped((old self).state(), instruction), some(@state()))
+
   match instruction {
     :apply(op) => @apply(op)
-    :drop => _ = @stack.remove(@stack.size - 1)
+    :drop => @drop_top()
     :dup => @pick(0)
     :over => @pick(1)
     :pick(depth) => @pick(depth)
@@ -31,14 +46,98 @@ fn Dataflow.step(edit self, instruction: Instruction<Op>) {
 }
 
 fn Dataflow.apply(edit self, op: Op) {
-  arguments = @stack.split_off(@stack.size - op.signature().takes)
-  for index in 0..op.signature().gives { @stack.push(:output(@calls.size, index)) }
-  @calls.push(Call { op, arguments })
+  proved require @is_sound()
+  claim @is_sound() and @input_count == old @input_count
+  claim identical(applied((old self).state(), op), some(@state()))
+
+  spec start = self
+  first = @stack.size - op.signature().takes
+  arguments = @stack.split_off(first)
+  spec before = State { ..start.state(), values: start.state().values[first..] }
+  @stack.append(List.filled_by(op.signature().gives, index => Source.output(@calls.size, index)))
+  @calls.push(Call { op, arguments, before: proof_only(before) })
+  prove every source in start.stack {
+    identical(value_of(@calls, source), value_of(start.calls, source))
+  }
+
+  prove every at in 0..start.calls.size { is_sound_at(@calls, at, @input_count) }
+  prove is_sound_at(@calls, start.calls.size, @input_count)
+  prove identical(@state().values, start.state().values[..first] + called(op, before).values)
 }
 
-fn Dataflow.pick(edit self, depth: Size) { @stack.push(@stack[@stack.size - 1 - depth]) }
+fn Dataflow.drop_top(edit self) {
+  proved require @is_sound()
+  claim @is_sound() and @input_count == old @input_count
+  claim identical(meaning.dropped((old self).state()), some(@state()))
+
+  _ = @stack.remove(@stack.size - 1)
+}
+
+fn Dataflow.pick(edit self, depth: Size) {
+  proved require @is_sound()
+  claim @is_sound() and @input_count == old @input_count
+  claim identical(picked((old self).state(), depth), some(@state()))
+
+  @stack.push(@stack[@stack.size - 1 - depth])
+}
 
 fn Dataflow.roll(edit self, depth: Size) {
+  proved require @is_sound()
+  claim @is_sound() and @input_count == old @input_count
+  claim identical(rolled((old self).state(), depth), some(@state()))
+
   source = @stack.remove(@stack.size - 1 - depth)
   @stack.push(source)
+}
+
+// The claims are written in terms of these definitions.
+
+pub spec fn Dataflow.state(self) -> State<Op> {
+  State { values: values_of(@calls, @stack), effects: effects_before(@calls, @calls.size) }
+}
+
+pub spec fn Dataflow.is_sound(self) -> Bool {
+  (every at in 0..@calls.size { is_sound_at(@calls, at, @input_count) })
+    and every source in @stack { is_made_before(@calls, source, @calls.size, @input_count) }
+}
+
+// A call's arguments come from earlier calls, and its `before` is right.
+pub spec fn is_sound_at<Op: Operation>(calls: [Call<Op>], at: Int, input_count: Int) -> Bool {
+  require 0 <= at < calls.size
+
+  call = calls[at]
+  call.arguments.size == call.op.signature().takes
+    and (every source in call.arguments { is_made_before(calls, source, at, input_count) })
+    and identical(call.before.values, values_of(calls, call.arguments))
+    and identical(call.before.effects, effects_before(calls, at))
+}
+
+pub spec fn is_made_before<Op: Operation>(
+  calls: [Call<Op>],
+  source: Source,
+  end: Int,
+  input_count: Int,
+) -> Bool {
+  match source {
+    :input(number) => number < input_count
+    :output(at, index) => at < end and at < calls.size and index < calls[at].op.signature().gives
+  }
+}
+
+pub spec fn effects_before<Op: Operation>(calls: [Call<Op>], at: Int) -> [meaning.Call<Op>] {
+  if 0 < at <= calls.size { called(calls[at - 1].op, calls[at - 1].before).effects } else { [] }
+}
+
+pub spec fn values_of<Op: Operation>(calls: [Call<Op>], sources: [Source]) -> [Value<Op>] {
+  sources.map(source => value_of(calls, source))
+}
+
+// A source that doesn't exist is given the value of an input that doesn't.
+pub spec fn value_of<Op: Operation>(calls: [Call<Op>], source: Source) -> Value<Op> {
+  match source {
+    :input(number) => :input(number)
+    :output(at, index) if at < calls.size and index < calls[at].op.signature().gives =>
+      called(calls[at].op, calls[at].before).values[index]
+    :output(_, _) => :input(-1)
+  }
 }
