@@ -91,6 +91,14 @@ pub spec fn rolled<Op: Operation>(state: State<Op>, depth: Int) -> State<Op>? {
 
 pub spec data Scope<Op: Operation> { input_count: Int, temporaries: SpecMap<Int, Value<Op>> }
 
+pub spec fn empty_scope<Op: Operation>(input_count: Int) -> Scope<Op> {
+  Scope { input_count, temporaries: SpecMap<Int, Value<Op>>() }
+}
+
+pub spec fn Scope.with_temporary(self, number: Int, value: Value<Op>) -> Scope<Op> {
+  Scope { ..self, temporaries: @temporaries.with_entry(number, value) }
+}
+
 pub spec data Progress<Op: Operation> { scope: Scope<Op>, effects: List<Call<Op>> }
 
 pub spec fn evaluate<Op: Operation>(trees: Trees<Op>) -> State<Op>? {
@@ -103,10 +111,7 @@ pub spec fn after_statements<Op: Operation>(
   input_count: Int,
 ) -> Progress<Op>? {
   if statements.size == 0 {
-    return Progress<Op> {
-      scope: Scope<Op> { input_count, temporaries: SpecMap<Int, Value<Op>>() },
-      effects: [],
-    }
+    return Progress<Op> { scope: empty_scope<Op>(input_count), effects: [] }
   }
 
   before = try after_statements(statements[..statements.size - 1], input_count)
@@ -130,7 +135,7 @@ pub spec fn with_targets<Op: Operation>(
   before = try with_targets(scope, targets[..last], values)
   number = targets[last] else return before
   if last >= values.size or before.temporaries.has(number) { return none }
-  Scope { ..before, temporaries: before.temporaries.with_entry(number, values[last]) }
+  before.with_temporary(number, values[last])
 }
 
 pub spec fn evaluate_one<Op: Operation>(

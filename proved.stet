@@ -10,8 +10,6 @@ pub AnyOp is Operation {
 }
 
 pub fn to_trees(code: [Instruction<AnyOp>], max_nesting: Nesting) -> Trees<AnyOp> {
-  tested claim identical(evaluate(result), run(code, result.input_count))
-
   stacktrees.to_trees(code, max_nesting)
 }
 

@@ -3,6 +3,7 @@
 
 pub module
 
+import ./meaning { evaluate, run }
 import ./steps/building
 import ./steps/dataflow
 import ./steps/emitting
@@ -92,6 +93,9 @@ pub fn to_trees<Op: Operation>(
   code: [Instruction<Op>],
   max_nesting: Nesting = deepest_nesting,
 ) -> Trees<Op> {
+  // The trees are well formed, and leave the same stack as the code after the same side effects.
+  claim evaluate(result) is not none and identical(evaluate(result), run(code, result.input_count))
+
   flow = dataflow.dataflow_of(code)
   building.trees_of(flow, planning.plan_of(flow, max_nesting))
 }
