@@ -119,7 +119,7 @@ pub Trees<Op: Operation + Shown> is Shown {
 // Returns stack code that does what the trees do. It keeps inputs and temporaries on the stack, so
 // it may use any of the shuffles.
 pub fn to_code<Op: Operation>(trees: Trees<Op>) -> List<Instruction<Op>> fails InvalidTrees {
-  tidying.tidy(emitting.code_of(flattening.flatten(trees)))
+  tidying.tidy(emitting.code_of(flattening.flatten(trees)), proof_only(trees.input_count))
 }
 
 // `statement` is the position of the first one that's wrong, or none if it's the results that are.

@@ -75,6 +75,7 @@ fn Builder.name_outputs(edit self, flow: Dataflow<Op>, uses: [Size]) -> List<Siz
 fn Builder.call(edit self, flow: Dataflow<Op>, places: [Place], at: Size) -> Expression<Op> {
   proved require flow.is_sound() and @is_sound(flow) and at < flow.calls.size
   decreases (at, 1)
+  claim terminates
   claim @effects_end <= flow.calls.size
   claim identical(self, Builder { ..old self, effects_end: @effects_end })
   claim identical(
