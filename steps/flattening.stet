@@ -1,4 +1,8 @@
 // Checks trees, and lists their steps in the order that they're evaluated.
+import ../meaning {
+  Scope, State, Value, after_statements, applied, empty_scope, evaluate, evaluate_each,
+  evaluate_one, with_targets,
+}
 import ../stacktrees {
   Expression, InvalidTrees, Operation, Problem, Statement, Trees, deepest_nesting,
 }
@@ -12,69 +16,210 @@ pub type Step<Op: Operation> =
 // `loads` says how often each slot is loaded.
 pub data Flat<Op: Operation> { input_count: Size, steps: List<Step<Op>>, loads: List<Size> }
 
+type Flattener<Op: Operation> {
+  flat: Flat<Op>,
+  slots: Map<Size, Size> = Map(),  // The slot of each temporary.
+  scope: ProofOnly<Scope<Op>>,
+}
+
 pub fn flatten<Op: Operation>(trees: Trees<Op>) -> Flat<Op> fails InvalidTrees {
-  loads = List.filled(trees.input_count, Size(0))
-  var flat = Flat<Op> { input_count: trees.input_count, steps: [:store], loads }
-  var slots = Map<Size, Size>()  // The slot of each temporary.
+  claim if succeeds {
+    result.is_sound()
+      and result.input_count == trees.input_count
+      and identical(evaluate(trees), some(result.frame().operands))
+  }
+
+  input_count = trees.input_count
+  flat = Flat<Op> { input_count, steps: [:store], loads: List.filled(input_count, 0) }
+  var flattener = Flattener { flat, scope: proof_only(empty_scope<Op>(input_count)) }
   for at, statement in trees.statements {
-    flat.add_statement(statement, edit slots) catch problem {
+    invariant flattener.is_sound() and flattener.flat.input_count == input_count
+    invariant flattener.operands().values.size == 0
+    invariant after_statements(trees.statements[..at], input_count) is some(done)
+      and identical(done.scope, flattener.scope)
+      and identical(done.effects, flattener.operands().effects)
+
+    flattener.add_statement(statement) catch problem {
       fail InvalidTrees { statement: at, problem }
     }
   }
 
-  flat.add_operands(trees.results, slots, deepest_nesting) catch problem {
+  flattener.add_operands(trees.results, deepest_nesting) catch problem {
     fail InvalidTrees { statement: none, problem }
   }
 
-  flat
+  take flattener.flat
 }
 
-fn Flat.add_statement(edit self, statement: Statement<Op>, edit slots: Map<Size, Size>)
-    fails Problem {
-  @add_expression(statement.value, statement.targets.size, slots, deepest_nesting)
-  @steps.push(:store)
-  for target in statement.targets {
-    if target is some(number) {
-      if slots.has(number) { fail :redefined_temporary(number) }
-      slots[number] = @loads.size
-    }
+fn Flattener.add_statement(edit self, statement: Statement<Op>) fails Problem {
+  proved require @is_sound() and @operands().values.size == 0
+  claim if succeeds {
+    @is_sound()
+      and @flat.input_count == old @flat.input_count
+      and evaluate_one(statement.value, old @scope, (old self).operands().effects) is some(state)
+      and state.values.size == statement.targets.size
+      and identical(with_targets(old @scope, statement.targets, state.values), some(@scope))
+      and identical(@operands(), State { ..state, values: [] })
+  }
 
-    @loads.push(0)
+  @add_expression(statement.value, statement.targets.size, deepest_nesting)
+  spec values = @operands().values
+  first_slot = @flat.loads.size
+  @flat.add_store(statement.targets.size)
+  for at, target in statement.targets {
+    invariant @is_sound()
+    invariant identical(with_targets(old @scope, statement.targets[..at], values), some(@scope))
+
+    number = target else continue
+    if @slots.has(number) { fail :redefined_temporary(number) }
+    @slots[number] = first_slot + at
+    @scope = proof_only(@scope.with_temporary(number, values[at]))
   }
 }
 
-fn Flat.add_operands(edit self, expressions: [Expression<Op>], slots: Map<Size, Size>, room: Int)
-    fails Problem {
-  for expression in expressions { @add_expression(expression, 1, slots, room) }
+fn Flattener.add_operands(edit self, expressions: [Expression<Op>], room: Int) fails Problem {
+  proved require @is_sound()
+  spec effects = (old self).operands().effects
+  claim if succeeds {
+    evaluate_each(expressions, old @scope, effects) is some(state)
+      and state.values.size == expressions.size
+      and @has_pushed(old self, state)
+  }
+
+  for at, expression in expressions {
+    invariant evaluate_each(expressions[..at], old @scope, effects) is some(state)
+      and state.values.size == at
+      and @has_pushed(old self, state)
+
+    @add_expression(expression, 1, room)
+  }
 }
 
 // The expression has to give `wanted` values, and nest at most `room` levels deep.
-fn Flat.add_expression(
-  edit self,
-  expression: Expression<Op>,
-  wanted: Size,
-  slots: Map<Size, Size>,
-  room: Int,
-) fails Problem {
+fn Flattener.add_expression(edit self, expression: Expression<Op>, wanted: Size, room: Int)
+    fails Problem {
+  proved require @is_sound()
+  claim if succeeds {
+    evaluate_one(expression, old @scope, (old self).operands().effects) is some(state)
+      and state.values.size == wanted
+      and @has_pushed(old self, state)
+  }
+
   given = if expression is :call(op, _) { op.signature().gives } else { 1 }
   if given != wanted { fail :wrong_value_count(wanted, given) }
   match expression {
     :input(number) => {
-      if number >= @input_count { fail :no_such_input(number) }
-      @add_load(number)
+      if number >= @flat.input_count { fail :no_such_input(number) }
+      @flat.add_load(number)
     }
-    :temporary(number) => @add_load(slots.get(number) else fail :undefined_temporary(number))
+    :temporary(number) => @flat.add_load(@slots.get(number) else fail :undefined_temporary(number))
     :call(op, arguments) => {
       takes = op.signature().takes
       if arguments.size != takes { fail :wrong_argument_count(takes, arguments.size) }
       if room == 0 and takes > 0 { fail :too_deep }
-      @add_operands(arguments, slots, room - 1)
-      @steps.push(:apply(op))
+      @add_operands(arguments, room - 1)
+      @flat.add_apply(op)
     }
   }
 }
 
 fn Flat.add_load(edit self, slot: Size) {
+  proved require @is_sound() and slot < @loads.size
+  claim @extends(old self, :load(slot))
+
   @steps.push(:load(slot))
   @loads[slot] += 1
+}
+
+fn Flat.add_apply(edit self, op: Op) {
+  proved require @is_sound() and op.signature().takes <= @frame().operands.values.size
+  claim @extends(old self, :apply(op))
+
+  @steps.push(:apply(op))
+}
+
+fn Flat.add_store(edit self, operand_count: Size) {
+  proved require @is_sound() and operand_count == @frame().operands.values.size
+  claim @extends(old self, :store)
+
+  @steps.push(:store)
+  @loads.grow_by(operand_count, 0)
+}
+
+// The claims are written in terms of these definitions.
+
+pub spec data Frame<Op: Operation> { slots: List<Value<Op>>, operands: State<Op> }
+
+pub spec fn run_steps<Op: Operation>(steps: [Step<Op>], input_count: Int) -> Frame<Op>? {
+  if steps.size == 0 {
+    return Frame<Op> {
+      slots: [],
+      operands: State<Op> { values: meaning.inputs<Op>(input_count), effects: [] },
+    }
+  }
+
+  after_step(try run_steps(steps[..steps.size - 1], input_count), steps[steps.size - 1])
+}
+
+pub spec fn after_step<Op: Operation>(frame: Frame<Op>, step: Step<Op>) -> Frame<Op>? {
+  operands = frame.operands
+  match step {
+    :load(slot) => Frame {
+      ..frame,
+      operands: State { ..operands, values: operands.values + [try frame.slots.get(slot)] },
+    }
+    :apply(op) => Frame { ..frame, operands: try applied(operands, op) }
+    :store => Frame {
+      slots: frame.slots + operands.values,
+      operands: State { ..operands, values: [] },
+    }
+  }
+}
+
+pub spec fn loads_of<Op: Operation>(steps: [Step<Op>], slot: Int) -> Int {
+  steps.count(step => step is :load(loaded) and loaded == slot)
+}
+
+// Where the steps end, if they can be run.
+pub spec fn Flat.frame(self) -> Frame<Op> {
+  run_steps(@steps, @input_count)
+    else Frame<Op> { slots: [], operands: State<Op> { values: [], effects: [] } }
+}
+
+pub spec fn Flat.is_sound(self) -> Bool {
+  run_steps(@steps, @input_count) is some(frame)
+    and frame.slots.size == @loads.size
+    and (every step in @steps {
+      if step is :load(slot) { slot < @loads.size }
+    })
+    and every slot, count in @loads { count == loads_of(@steps, slot) }
+}
+
+spec fn Flat.extends(self, before: Flat<Op>, step: Step<Op>) -> Bool {
+  @is_sound()
+    and @input_count == before.input_count
+    and identical(after_step(before.frame(), step), some(@frame()))
+}
+
+spec fn Flattener.operands(self) -> State<Op> { @flat.frame().operands }
+
+// The first slots hold the inputs, and each temporary's slot holds its value.
+spec fn Flattener.is_sound(self) -> Bool {
+  values = @flat.frame().slots
+  @flat.is_sound()
+    and @scope.input_count == @flat.input_count <= values.size
+    and (every number in 0..@flat.input_count {
+      identical(values[number], Value<Op>.input(number))
+    })
+    and (every number, _ in @scope.temporaries { Size.of(number) is some(key) and @slots.has(key) })
+    and every number, slot in @slots {
+      slot < values.size and identical(@scope.temporaries.get(number), some(values[slot]))
+    }
+}
+
+// The new steps push the state's values, and make its side effects.
+spec fn Flattener.has_pushed(self, before: Flattener<Op>, state: State<Op>) -> Bool {
+  @is_sound()
+    and identical(@scope, before.scope)
+    and identical(@operands(), State { ..state, values: before.operands().values + state.values })
 }
