@@ -119,6 +119,11 @@ pub Trees<Op: Operation + Shown> is Shown {
 // Returns stack code that does what the trees do. It keeps inputs and temporaries on the stack, so
 // it may use any of the shuffles.
 pub fn to_code<Op: Operation>(trees: Trees<Op>) -> List<Instruction<Op>> fails InvalidTrees {
+  // The trees were well formed, and the code leaves the same stack after the same side effects.
+  claim if succeeds {
+    evaluate(trees) is not none and identical(run(result, trees.input_count), evaluate(trees))
+  }
+
   tidying.tidy(emitting.code_of(flattening.flatten(trees)), proof_only(trees.input_count))
 }
 

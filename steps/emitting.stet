@@ -1,8 +1,9 @@
 // Turns flattened trees into stack code. The slots are kept on the stack, in order, below the
 // operands. A load copies its slot to the top, except for the last one, which moves it there.
+import ../meaning { State, Value, run }
 import ../stacktrees { Instruction, Operation }
-import ./flattening { Flat }
-import ./slots { Positions }
+import ./flattening { Flat, Frame, after_step, loads_of, run_steps }
+import ./slots { Positions, removed_before }
 
 type Emitter<Op: Operation> {
   code: List<Instruction<Op>> = [],
@@ -11,56 +12,210 @@ type Emitter<Op: Operation> {
   stored_count: Size = 0,  // How many slots have been given their values.
   held_count: Size = 0,    // How many of those are still on the stack.
   operand_count: Size,
+  input_count: ProofOnly<Size>,
 }
 
 pub fn code_of<Op: Operation>(flat: Flat<Op>) -> List<Instruction<Op>> {
+  proved require flat.is_sound()
+  claim identical(run(result, flat.input_count), some(flat.frame().operands))
+
   var emitter = Emitter<Op> {
     loads_left: flat.loads,
     positions: Positions.new(flat.loads.size),
     operand_count: flat.input_count,
+    input_count: proof_only(flat.input_count),
   }
 
-  for step in flat.steps {
+  for at, step in flat.steps {
+    invariant emitter.input_count == flat.input_count and emitter.loads_left.size == flat.loads.size
+    invariant run_steps(flat.steps[..at], flat.input_count) is some(frame)
+      and emitter.reaches(frame)
+      and emitter.holds_only_needed()
+    invariant every slot, count in emitter.loads_left {
+      count == flat.loads[slot] - loads_of(flat.steps[..at], slot)
+    }
+
+    proof a_start_runs(flat.steps, flat.input_count, at + 1)
+    spec frame = run_steps(flat.steps[..at], flat.input_count) else flat.frame()
     match step {
-      :load(slot) => emitter.load(slot)
-      :apply(op) => emitter.apply(op)
-      :store => emitter.store()
+      :load(slot) => emitter.load(slot, proof_only(frame))
+      :apply(op) => emitter.apply(op, proof_only(frame))
+      :store => emitter.store(proof_only(frame))
     }
   }
 
+  proof none_held(flat.frame().slots, emitter.positions.is_removed, emitter.stored_count)
   take emitter.code
 }
 
-fn Emitter.load(edit self, slot: Size) {
+fn Emitter.load(edit self, slot: Size, frame: ProofOnly<Frame<Op>>) {
+  proved require @reaches(frame) and @holds_only_needed() and slot < frame.slots.size
+  claim after_step(frame, :load(slot)) is some(next) and @reaches(next) and @holds_only_needed()
+  claim @loads_left == (old @loads_left).with_item_at(slot, (old @loads_left)[slot] - 1)
+  claim @input_count == old @input_count
+
   @loads_left[slot] -= 1
-  if @loads_left[slot] > 0 { @code.push(:pick(@depth_of(slot))) } else { @move_to_top(slot) }
-  @operand_count += 1
+  proof held_at(frame.slots, @positions.is_removed, @stored_count, slot)
+  if @loads_left[slot] > 0 {
+    @code.push(:pick(@depth_of(slot)))
+    @operand_count += 1
+  } else {
+    @move_to_top(slot, frame)
+  }
 }
 
-fn Emitter.apply(edit self, op: Op) {
+fn Emitter.apply(edit self, op: Op, frame: ProofOnly<Frame<Op>>) {
+  proved require @reaches(frame) and op.signature().takes <= @operand_count
+  claim after_step(frame, :apply(op)) is some(next) and @reaches(next)
+  claim identical(self, Emitter { ..old self, code: @code, operand_count: @operand_count })
+
   @code.push(:apply(op))
   @operand_count += op.signature().gives - op.signature().takes
 }
 
 // The operands are already where their slots belong, but those that nothing loads have to go.
-fn Emitter.store(edit self) {
+fn Emitter.store(edit self, frame: ProofOnly<Frame<Op>>) {
+  proved require @reaches(frame) and @holds_only_needed()
+  proved require @stored_count + @operand_count <= @loads_left.size
+  spec next = after_step(frame, :store) else frame
+  claim @reaches(next) and @holds_only_needed()
+  claim @loads_left == old @loads_left and @input_count == old @input_count
+
+  proof held_after_store(frame.slots, frame.operands.values, @positions.is_removed, @operand_count)
   first = @stored_count
   @stored_count += @operand_count
   @held_count += @operand_count
   @operand_count = 0
   for slot in reverse first..@stored_count {
+    invariant @reaches(next) and @loads_left == old @loads_left and @input_count == old @input_count
+    invariant every other, is_removed in @positions.is_removed {
+      is_removed == ((other < first or slot <= other < @stored_count) and @loads_left[other] == 0)
+    }
+
     if @loads_left[slot] > 0 { continue }
-    @move_to_top(slot)
+    @move_to_top(slot, proof_only(next))
     @code.push(:drop)
+    @operand_count -= 1
   }
 }
 
-fn Emitter.move_to_top(edit self, slot: Size) {
+// Makes an operand of a slot, which then can't be loaded again.
+fn Emitter.move_to_top(edit self, slot: Size, frame: ProofOnly<Frame<Op>>) {
+  proved require @reaches(frame) and slot < frame.slots.size and not @positions.is_removed[slot]
+  claim after_step(frame, :load(slot)) is some(next) and @reaches(next)
+  claim @positions.is_removed == (old @positions.is_removed).with_item_at(slot, true)
+  claim @loads_left == old @loads_left and @input_count == old @input_count
+
+  proof held_at(frame.slots, @positions.is_removed, @stored_count, slot)
+  proof held_after_removal(frame.slots, @positions.is_removed, @stored_count, slot)
   @code.push(:roll(@depth_of(slot)))
   @positions.remove(slot)
   @held_count -= 1
+  @operand_count += 1
 }
 
 fn Emitter.depth_of(self, slot: Size) -> Size {
   @held_count + @operand_count - 1 - @positions.of_slot(slot)
+}
+
+// The code leaves the frame's slots on the stack, apart from the removed ones, and then its
+// operands.
+spec fn Emitter.reaches(self, frame: Frame<Op>) -> Bool {
+  is_removed = @positions.is_removed
+  if not @stored_count == frame.slots.size <= is_removed.size == @loads_left.size { return false }
+  below = held(frame.slots, is_removed, @stored_count)
+  @held_count == below.size
+    and @operand_count == frame.operands.values.size
+    and identical(
+      run(@code, @input_count),
+      some(State { ..frame.operands, values: below + frame.operands.values }),
+    )
+}
+
+// A slot has been removed exactly when it's been stored and won't be loaded again.
+spec fn Emitter.holds_only_needed(self) -> Bool {
+  every slot, is_removed in @positions.is_removed {
+    is_removed == (slot < @stored_count and @loads_left.get(slot) == 0)
+  }
+}
+
+// The values before `end` that haven't been removed.
+spec fn held<Op: Operation>(values: [Value<Op>], is_removed: [Bool], end: Int) -> [Value<Op>] {
+  require 0 <= end <= values.size, end <= is_removed.size
+  claim result.size == end - removed_before(is_removed, end)
+
+  if end == 0 { return [] }
+  before = held(values, is_removed, end - 1)
+  if is_removed[end - 1] { before } else { before + [values[end - 1]] }
+}
+
+proof fn held_at<Op: Operation>(values: [Value<Op>], is_removed: [Bool], end: Int, slot: Int) {
+  require 0 <= slot < end <= values.size, end <= is_removed.size, not is_removed[slot]
+  claim identical(
+    held(values, is_removed, end).get(slot - removed_before(is_removed, slot)),
+    some(values[slot]),
+  )
+}
+
+proof fn held_after_removal<Op: Operation>(
+  values: [Value<Op>],
+  is_removed: [Bool],
+  end: Int,
+  slot: Int,
+) {
+  require 0 <= slot < is_removed.size,
+    0 <= end <= values.size,
+    end <= is_removed.size,
+    not is_removed[slot]
+  decreases end
+
+  spec before = held(values, is_removed, end)
+  spec position = slot - removed_before(is_removed, slot)
+  claim if slot < end { 0 <= position < before.size }
+  claim identical(
+    held(values, is_removed.with_item_at(slot, true), end),
+    if slot < end { before.without(position) } else { before },
+  )
+
+  if end > 0 { held_after_removal(values, is_removed, end - 1, slot) }
+}
+
+proof fn held_after_store<Op: Operation>(
+  values: [Value<Op>],
+  added: [Value<Op>],
+  is_removed: [Bool],
+  count: Int,
+) {
+  require 0 <= count <= added.size, values.size + count <= is_removed.size
+  require every slot in values.size..values.size + count { not is_removed[slot] }
+  decreases count
+  claim identical(
+    held(values + added, is_removed, values.size + count),
+    held(values, is_removed, values.size) + added[..count],
+  )
+
+  if count > 0 {
+    held_after_store(values, added, is_removed, count - 1)
+  } else {
+    prove every end in 0..=values.size {
+      identical(held(values + added, is_removed, end), held(values, is_removed, end))
+    }
+  }
+}
+
+proof fn none_held<Op: Operation>(values: [Value<Op>], is_removed: [Bool], end: Int) {
+  require 0 <= end <= values.size, end <= is_removed.size
+  require every slot in 0..end { is_removed[slot] }
+  claim held(values, is_removed, end).size == 0
+}
+
+// If steps can be run, so can the first few, which fill no more slots than all of them do.
+proof fn a_start_runs<Op: Operation>(steps: [flattening.Step<Op>], input_count: Int, count: Int) {
+  require 0 <= count <= steps.size
+  decreases steps.size
+  claim if run_steps(steps, input_count) is some(last) {
+    run_steps(steps[..count], input_count) is some(frame) and frame.slots.size <= last.slots.size
+  }
+
+  if count < steps.size { a_start_runs(steps[..steps.size - 1], input_count, count) }
 }
