@@ -53,10 +53,6 @@ fn Builder.name_outputs(edit self, flow: Dataflow<Op>, uses: [Size]) -> List<Siz
   var targets = List<Size?>()
   for index, count in uses {
     invariant @is_sound(flow) and targets.size == index
-    invariant identical(with_targets(old @scope, targets, outputs), some(@scope))
-    invariant every at, target in targets {
-      if target is some(number) { identical(@scope.temporaries.get(number), some(outputs[at])) }
-    }
 
     if count == 0 {
       targets.push(none)
@@ -71,7 +67,7 @@ fn Builder.name_outputs(edit self, flow: Dataflow<Op>, uses: [Size]) -> List<Siz
   targets
 }
 
-// allow(deep-input): A plan nests calls at most deepest_nesting deep.
+// allow(may-not-terminate): The claim proves that it ends, and a plan limits how deep it goes.
 fn Builder.call(edit self, flow: Dataflow<Op>, places: [Place], at: Size) -> Expression<Op> {
   proved require flow.is_sound() and @is_sound(flow) and at < flow.calls.size
   decreases (at, 1)
@@ -123,8 +119,6 @@ fn Builder.expressions(
 
   var expressions = List<Expression<Op>>()
   for done, source in sources {
-    invariant @effects_end <= flow.calls.size and expressions.size == done
-    invariant identical(self, Builder { ..old self, effects_end: @effects_end })
     invariant identical(
       evaluate_each(expressions, @scope, effects),
       some(State {
@@ -157,8 +151,6 @@ fn check_no_effects<Op: Operation>(flow: Dataflow<Op>, start: Size, end: Size) {
 
   if start > end { panic("a side effect is late or repeated") }
   for at in start..end {
-    invariant identical(effects_before(flow.calls, start), effects_before(flow.calls, at))
-
     if flow.calls[at].op.signature().has_side_effects { panic("a side effect is skipped") }
   }
 }

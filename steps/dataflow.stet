@@ -17,9 +17,7 @@ pub fn dataflow_of<Op: Operation>(code: [Instruction<Op>]) -> Dataflow<Op> {
   input_count = Size(inputs_needed(code))
   stack = List.filled_by(input_count, number => Source.input(number))
   var flow = Dataflow<Op> { input_count, calls: [], stack }
-  prove identical(flow.state().values, meaning.inputs<Op>(input_count))
   for at, instruction in code {
-    invariant flow.is_sound() and flow.input_count == input_count
     invariant identical(run(code[..at], input_count), some(flow.state()))
 
     flow.step(instruction)

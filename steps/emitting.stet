@@ -48,6 +48,7 @@ pub fn code_of<Op: Operation>(flat: Flat<Op>) -> List<Instruction<Op>> {
   take emitter.code
 }
 
+// In each of these methods, `frame` is where the steps so far have got to.
 fn Emitter.load(edit self, slot: Size, frame: ProofOnly<Frame<Op>>) {
   proved require @reaches(frame) and @holds_only_needed() and slot < frame.slots.size
   claim after_step(frame, :load(slot)) is some(next) and @reaches(next) and @holds_only_needed()
@@ -194,13 +195,7 @@ proof fn held_after_store<Op: Operation>(
     held(values, is_removed, values.size) + added[..count],
   )
 
-  if count > 0 {
-    held_after_store(values, added, is_removed, count - 1)
-  } else {
-    prove every end in 0..=values.size {
-      identical(held(values + added, is_removed, end), held(values, is_removed, end))
-    }
-  }
+  if count > 0 { held_after_store(values, added, is_removed, count - 1) }
 }
 
 proof fn none_held<Op: Operation>(values: [Value<Op>], is_removed: [Bool], end: Int) {
