@@ -8,6 +8,9 @@
   user has to declare it as having side effects, or it could be moved past a write, or left out.
 - **Which operations may the way back use?** Duplicates, swaps and drops reach only the top two
   values, which isn't enough for every tree. So `pick` and `roll` are instructions too, both ways.
+- **Should there be a limit on inputs?** The spec gives none, so there is none, and `to_trees` panics
+  on a `pick` or a `roll` so deep that the inputs don't fit in memory. `inputs_needed` lets a caller
+  refuse such code first.
 
 ## Rules that must always hold
 1. The trees compute what my code computed, whatever its inputs are.
@@ -17,3 +20,14 @@
 4. A duplicated result is computed once and named.
 5. The trees expect exactly as many inputs as my code reaches for.
 6. Trees that make no sense are refused, and never turned into code.
+
+## Other rules
+- An input is never given a temporary, even if it's duplicated, since it has a name already.
+- A duplicated literal is named like any other result. A copy that's only dropped doesn't count as a
+  use, and nor does one that only goes to an operation that's left out.
+- `to_trees` numbers temporaries from 0, in the order that they're defined. `to_code` accepts any
+  numbers, but each may be defined only once.
+- `to_code` runs every statement that it's given, even an unused one without side effects.
+- `to_code` refuses calls that are nested more than 1,000 deep. Printing has no such check, so a
+  hand-built tree that's far deeper can overflow the stack.
+- The code from `to_code` may need fewer inputs than the original: `swap swap` comes back empty.
