@@ -100,22 +100,6 @@ pub fn to_trees<Op: Operation>(
   building.trees_of(flow, planning.plan_of(flow, max_nesting))
 }
 
-pub Instruction<Op: Operation + Shown> is Shown {
-  fn text(self) -> Text { printing.instruction_text(self) }
-}
-
-pub Expression<Op: Operation + Shown> is Shown {
-  fn text(self) -> Text { printing.expression_text(self) }
-}
-
-pub Statement<Op: Operation + Shown> is Shown {
-  fn text(self) -> Text { printing.statement_text(self) }
-}
-
-pub Trees<Op: Operation + Shown> is Shown {
-  fn text(self) -> Text { printing.trees_text(self) }
-}
-
 // Returns stack code that does what the trees do. It keeps inputs and temporaries on the stack, so
 // it may use any of the shuffles.
 pub fn to_code<Op: Operation>(trees: Trees<Op>) -> List<Instruction<Op>> fails InvalidTrees {
@@ -138,6 +122,22 @@ pub type Problem =
   | wrong_argument_count(Size, Size)
   | wrong_value_count(Size, Size)
   | too_deep
+
+pub Instruction<Op: Operation + Shown> is Shown {
+  fn text(self) -> Text { printing.instruction_text(self) }
+}
+
+pub Expression<Op: Operation + Shown> is Shown {
+  fn text(self) -> Text { printing.expression_text(self) }
+}
+
+pub Statement<Op: Operation + Shown> is Shown {
+  fn text(self) -> Text { printing.statement_text(self) }
+}
+
+pub Trees<Op: Operation + Shown> is Shown {
+  fn text(self) -> Text { printing.trees_text(self) }
+}
 
 InvalidTrees is Shown {
   fn text(self) -> Text {

@@ -27,9 +27,8 @@ fn convert(title: Str, code: Code, expected_statements: Int) {
   trees = stacktrees.to_trees(code)
   again = stacktrees.to_code(trees)
   text = "{trees}"
-  Console.print(
-    "{title}: {again.size} instructions and {text.size} bytes of text in {Clock.monotonic() - start}"
-  )
+  elapsed = Clock.monotonic() - start
+  Console.print("{title}: {again.size} instructions and {text.size} bytes of text in {elapsed}")
   if trees.statements.size != expected_statements { panic("it has the wrong number of statements") }
   if calls_of(again) != calls_of(code) { panic("it has the wrong number of calls") }
 }
