@@ -50,6 +50,22 @@ pub fn evaluate(trees: Trees<Word>, inputs: [u64]) -> Machine {
   Machine { ..machine, stack: results }
 }
 
+// Returns how many calls enclose one another at the deepest point. A leaf doesn't count.
+pub fn nesting_of(trees: Trees<Word>) -> Int {
+  deepest_of(trees.statements.map(statement => statement.value) + trees.results)
+}
+
+fn deepest_of(expressions: [Expression<Word>]) -> Int {
+  var deepest = 0
+  for expression in expressions {
+    if expression is :call(_, arguments) and not arguments.is_empty() {
+      deepest = max(deepest, 1 + deepest_of(arguments))
+    }
+  }
+
+  deepest
+}
+
 fn Machine.values_of(
   edit self,
   expression: Expression<Word>,

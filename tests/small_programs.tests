@@ -1,8 +1,8 @@
 // Tries every short program, since the mistakes to fear need only a few instructions in a rare
 // order.
-import stacktrees { Expression, Nesting, Trees, to_code, to_trees }
-import ./machine { evaluate, run, sample_inputs }
-import ./words { Code, Sketch, Word, code_of, parse }
+import stacktrees { Expression, Nesting, to_code, to_trees }
+import ./machine { evaluate, nesting_of, run, sample_inputs }
+import ./words { Code, Shallow, Sketch, Word, code_of, parse }
 
 const alphabet = "1 neg sub divmod read load print tick drop dup swap rot"
 
@@ -26,6 +26,8 @@ fn for_each_program<E>(start: Code, length: Int, check: fn(Code) fails E) fails 
 
 fn check_both_ways(code: Code, max_nesting: Nesting) {
   trees = to_trees(code, max_nesting)
+  expect nesting_of(trees) <= max_nesting
+
   inputs = sample_inputs(trees.input_count)
   expected = run(code, inputs)
   actual = evaluate(trees, inputs)
@@ -39,21 +41,34 @@ test "every program of five instructions means the same as trees, and as code ag
   for_each_program(parse(each(alphabet.words().list())), 5, code => check_both_ways(code, 1000))
 }
 
-test "so does every program of four, when nothing may be nested" {
-  for_each_program([], 4, code => check_both_ways(code, 1))
+test "so does every program of four, when little or nothing may be nested" {
+  max_nesting = Nesting(each(1, 2, 3))
+  for_each_program([], 4, code => {
+    check_both_ways(code, max_nesting)
+    check_names_are_needed(code, max_nesting)
+  })
 }
 
 test "no name could be replaced by its expression without changing the side effects" {
   set_time_limit(120s)
   start = parse(each("read read", "read load", "1 load"))
-  for_each_program(start, 6, code => check_names_are_needed(to_trees(code)))
+  for_each_program(start, 6, code => check_names_are_needed(code, 1000))
 }
 
 test "nor could one in a longer program" (sketches: List<Sketch>) {
-  check_names_are_needed(to_trees(code_of(sketches)))
+  check_names_are_needed(code_of(sketches), 1000)
 }
 
-fn check_names_are_needed(trees: Trees<Word>) {
+test "a low limit on nesting is kept, with no more names than it takes" (
+  sketches: List<Sketch>,
+  max_nesting: Shallow,
+) {
+  check_both_ways(code_of(sketches), max_nesting)
+  check_names_are_needed(code_of(sketches), max_nesting)
+}
+
+fn check_names_are_needed(code: Code, max_nesting: Nesting) {
+  trees = to_trees(code, max_nesting)
   inputs = sample_inputs(trees.input_count)
   for at, statement in trees.statements {
     [some(number)] = statement.targets else continue
@@ -67,7 +82,9 @@ fn check_names_are_needed(trees: Trees<Word>) {
       use_count += substitute(edit result, number, statement.value)
     }
 
-    expect use_count > 1 or evaluate(shorter, inputs).effects != evaluate(trees, inputs).effects
+    expect use_count > 1
+      or nesting_of(shorter) > max_nesting
+      or evaluate(shorter, inputs).effects != evaluate(trees, inputs).effects
   }
 }
 

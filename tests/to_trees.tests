@@ -1,5 +1,5 @@
 import stacktrees { Nesting, deepest_nesting, inputs_needed, to_trees }
-import ./machine { evaluate, run, sample_inputs }
+import ./machine { evaluate, nesting_of, run, sample_inputs }
 import ./words { Sketch, code_of, parse }
 
 fn trees(source: Str, max_nesting: Nesting = deepest_nesting) -> Text {
@@ -52,6 +52,13 @@ test "an expression that would be too deep is split" {
   expect trees("1 add 2 mul 3 sub", 2) == "t0 = add(in0, 1); return sub(mul(t0, 2), 3)"
   expect to_trees(parse("neg ".repeat(1000))).statements.size == 0
   expect to_trees(parse("neg ".repeat(1001))).statements.size == 1
+}
+
+test "a long chain is nested right up to the limit" {
+  link = each("neg ", "load ", "1 add ", "1 swap sub ", "read swap sub ", "1 swap 2 clamp ")
+  max_nesting = Nesting(each(1, 2, 7, 999, 1000))
+  expect nesting_of(to_trees(parse(link.repeat(2001) + each("", "print")), max_nesting))
+    == max_nesting
 }
 
 test "the trees do what the code does" (sketches: List<Sketch>, max_nesting: Nesting) {

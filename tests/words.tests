@@ -56,6 +56,9 @@ fn depth(digits: Str) -> Size { Size(digits.to_int() else panic("a depth is a nu
 // Generated code. Its numbers are small, so that instructions often work on the same values.
 pub type Few = Int where 0 <= it <= 3
 
+// A limit on nesting that generated code often reaches.
+pub type Shallow = Int where 1 <= it <= 4
+
 pub type Sketch =
   | apply(Few, Few, Bool)
   | unary(Bool)
