@@ -10,6 +10,8 @@ pub data Machine { stack: List<u64>, effects: List<Call> = [], computed: List<Ca
 
 pub data Underflow {}
 
+pub data Malformed {}
+
 // Returns a stack of values that all differ.
 pub fn sample_inputs(count: Int) -> List<u64> { List.filled_by(count, at => mix(1, u64(at))) }
 
@@ -40,9 +42,11 @@ pub fn evaluate(trees: Trees<Word>, inputs: [u64]) -> Machine {
   var machine = Machine { stack: [] }, temporaries = Map<Size, u64>()
   for statement in trees.statements {
     values = machine.values_of(statement.value, inputs, temporaries)
-    if values.size != statement.targets.size { panic("each value should have a target") }
+    if values.size != statement.targets.size { fail Malformed {} }
     for at, target in statement.targets {
-      if target is some(number) { temporaries[number] = values[at] }
+      number = target else continue
+      if temporaries.has(number) { fail Malformed {} }
+      temporaries[number] = values[at]
     }
   }
 
@@ -71,12 +75,12 @@ fn Machine.values_of(
   expression: Expression<Word>,
   inputs: [u64],
   temporaries: Map<Size, u64>,
-) -> List<u64> {
+) -> List<u64> fails Malformed {
   match expression {
-    :input(number) => [inputs[number]]
-    :temporary(number) => [temporaries.get(number) else panic("t{number} should be defined")]
+    :input(number) => [inputs.get(number) else fail Malformed {}]
+    :temporary(number) => [temporaries.get(number) else fail Malformed {}]
     :call(word, arguments) => {
-      if arguments.size != word.shape.takes { panic("{word} should have all its arguments") }
+      if arguments.size != word.shape.takes { fail Malformed {} }
       values = @value_of_each(arguments, inputs, temporaries)
       @call(word, values)
     }
@@ -88,10 +92,10 @@ fn Machine.value_of_each(
   expressions: [Expression<Word>],
   inputs: [u64],
   temporaries: Map<Size, u64>,
-) -> List<u64> {
+) -> List<u64> fails Malformed {
   var values = List<u64>()
   for expression in expressions {
-    [value] = @values_of(expression, inputs, temporaries) else panic("it should give one value")
+    [value] = @values_of(expression, inputs, temporaries) else fail Malformed {}
     values.push(value)
   }
 
