@@ -35,8 +35,21 @@ pub type Instruction<Op: Operation> =
 
 // Returns how many values have to be on the stack before the code runs.
 pub fn inputs_needed<Op: Operation>(code: [Instruction<Op>]) -> Int {
+  // The code runs on that many values or more, and runs out of values on any fewer.
+  claim result >= 0
+  claim every count: Size { (run(code, count) is not none) == (count >= result) }
+
   var inputs = 0, height = 0
-  for instruction in code {
+  for at, instruction in code {
+    invariant inputs >= 0 and height >= 0
+    invariant every count: Size {
+      if run(code[..at], count) is some(state) {
+        count >= inputs and state.values.size == count - inputs + height
+      } else {
+        count < inputs
+      }
+    }
+
     (takes, gives) = stack_effect(instruction)
     if height < takes {
       inputs += takes - height
@@ -95,6 +108,11 @@ pub fn to_trees<Op: Operation>(
 ) -> Trees<Op> {
   // The trees are well formed, and leave the same stack as the code after the same side effects.
   claim evaluate(result) is not none and identical(evaluate(result), run(code, result.input_count))
+
+  // They expect exactly as many inputs as the code reaches for.
+  claim every count: Size {
+    (run(code, count) is not none) == (count >= result.input_count)
+  }
 
   flow = dataflow.dataflow_of(code)
   building.trees_of(flow, planning.plan_of(flow, max_nesting))

@@ -13,6 +13,9 @@ pub data Dataflow<Op: Operation> { input_count: Size, calls: List<Call<Op>>, sta
 
 pub fn dataflow_of<Op: Operation>(code: [Instruction<Op>]) -> Dataflow<Op> {
   claim result.is_sound() and identical(run(code, result.input_count), some(result.state()))
+  claim every count: Size {
+    (run(code, count) is not none) == (count >= result.input_count)
+  }
 
   input_count = Size(inputs_needed(code))
   stack = List.filled_by(input_count, number => Source.input(number))
