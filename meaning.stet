@@ -42,11 +42,12 @@ pub spec fn called<Op: Operation>(op: Op, before: State<Op>) -> State<Op> {
 // Stack code. Each function returns none if the stack is too short.
 
 pub spec fn run<Op: Operation>(code: [Instruction<Op>], input_count: Int) -> State<Op>? {
-  if code.size == 0 {
-    return State<Op> { values: inputs<Op>(input_count), effects: [] }
-  }
+  run_on(code, inputs<Op>(input_count))
+}
 
-  stepped(try run(code[..code.size - 1], input_count), code[code.size - 1])
+pub spec fn run_on<Op: Operation>(code: [Instruction<Op>], stack: [Value<Op>]) -> State<Op>? {
+  if code.size == 0 { return State<Op> { values: stack, effects: [] } }
+  stepped(try run_on(code[..code.size - 1], stack), code[code.size - 1])
 }
 
 pub spec fn stepped<Op: Operation>(state: State<Op>, instruction: Instruction<Op>) -> State<Op>? {

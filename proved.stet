@@ -1,6 +1,6 @@
 // This file is only here for its proofs. A generic function is proved for the types that it's
 // given, so this gives it an operation that can have any identity and any signature.
-import ./meaning { run }
+import ./meaning { State, Value, inputs, run, run_on, stepped }
 import ./stacktrees { Instruction, Nesting, Operation, Signature, Trees }
 
 pub data AnyOp { id: Int, declared: Signature }
@@ -18,6 +18,7 @@ pub fn to_code(trees: Trees<AnyOp>) -> List<Instruction<AnyOp>> { stacktrees.to_
 pub fn round_trip(
   code: [Instruction<AnyOp>],
   max_nesting: Nesting,
+  spare: ProofOnly<List<Value<AnyOp>>>,
 ) -> (Size, List<Instruction<AnyOp>>) {
   // On the inputs that the trees expect, the new code leaves the same stack as the old, after the
   // same side effects.
@@ -25,6 +26,47 @@ pub fn round_trip(
     run(code, result.0) is not none and identical(run(result.1, result.0), run(code, result.0))
   }
 
+  // So it does with any spare values below those inputs, which both leave alone.
+  claim if succeeds {
+    run(code, result.0) is some(end)
+      and identical(run_on(code, spare + inputs<AnyOp>(result.0)), some(on_top_of(spare, end)))
+      and identical(run_on(result.1, spare + inputs<AnyOp>(result.0)), some(on_top_of(spare, end)))
+  }
+
   trees = stacktrees.to_trees(code, max_nesting)
-  (trees.input_count, stacktrees.to_code(trees))
+  again = stacktrees.to_code(trees)
+  proof spare_values_are_left_alone(code, spare, inputs<AnyOp>(trees.input_count))
+  proof spare_values_are_left_alone(again, spare, inputs<AnyOp>(trees.input_count))
+  (trees.input_count, again)
+}
+
+// Code that runs on a stack does just the same with more values below it.
+pub proof fn spare_values_are_left_alone(
+  code: [Instruction<AnyOp>],
+  spare: [Value<AnyOp>],
+  stack: [Value<AnyOp>],
+) {
+  decreases code.size
+  claim if run_on(code, stack) is some(end) {
+    identical(run_on(code, spare + stack), some(on_top_of(spare, end)))
+  }
+
+  if code.size > 0 and run_on(code[..code.size - 1], stack) is some(before) {
+    spare_values_are_left_alone(code[..code.size - 1], spare, stack)
+    a_step_leaves_them_alone(code[code.size - 1], spare, before)
+  }
+}
+
+proof fn a_step_leaves_them_alone(
+  instruction: Instruction<AnyOp>,
+  spare: [Value<AnyOp>],
+  before: State<AnyOp>,
+) {
+  claim if stepped(before, instruction) is some(after) {
+    identical(stepped(on_top_of(spare, before), instruction), some(on_top_of(spare, after)))
+  }
+}
+
+spec fn on_top_of(spare: [Value<AnyOp>], state: State<AnyOp>) -> State<AnyOp> {
+  State { ..state, values: spare + state.values }
 }
