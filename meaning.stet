@@ -170,3 +170,14 @@ pub spec fn evaluate_each<Op: Operation>(
   if last.values.size != 1 { return none }
   State { ..last, values: before.values + last.values }
 }
+
+// No more than `limit` calls enclose one another. A call without arguments doesn't count.
+pub spec fn is_nested_within<Op: Operation>(trees: Trees<Op>, limit: Int) -> Bool {
+  (every statement in trees.statements { fits(statement.value, limit) })
+    and every expression in trees.results { fits(expression, limit) }
+}
+
+pub spec fn fits<Op: Operation>(expression: Expression<Op>, room: Int) -> Bool {
+  :call(_, arguments) = expression else return true
+  every argument in arguments { room > 0 and fits(argument, room - 1) }
+}

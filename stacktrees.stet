@@ -3,7 +3,7 @@
 
 pub module
 
-import ./meaning { evaluate, run }
+import ./meaning { evaluate, is_nested_within, run }
 import ./steps/building
 import ./steps/dataflow
 import ./steps/emitting
@@ -121,6 +121,9 @@ pub fn to_trees<Op: Operation>(
 // Returns stack code that does what the trees do. It keeps inputs and temporaries on the stack, so
 // it may use any of the shuffles.
 pub fn to_code<Op: Operation>(trees: Trees<Op>) -> List<Instruction<Op>> fails InvalidTrees {
+  // It refuses trees that are malformed or too deep, and no others.
+  claim succeeds == (evaluate(trees) is not none and is_nested_within(trees, deepest_nesting))
+
   // The trees were well formed, and the code leaves the same stack after the same side effects.
   claim if succeeds {
     evaluate(trees) is not none and identical(run(result, trees.input_count), evaluate(trees))

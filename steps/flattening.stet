@@ -1,7 +1,7 @@
 // Checks trees, and lists their steps in the order that they're evaluated.
 import ../meaning {
   Scope, State, Value, after_statements, applied, empty_scope, evaluate, evaluate_each,
-  evaluate_one, with_targets,
+  evaluate_one, fits, is_nested_within, with_targets,
 }
 import ../stacktrees {
   Expression, InvalidTrees, Operation, Problem, Statement, Trees, deepest_nesting,
@@ -23,6 +23,7 @@ type Flattener<Op: Operation> {
 }
 
 pub fn flatten<Op: Operation>(trees: Trees<Op>) -> Flat<Op> fails InvalidTrees {
+  claim succeeds == (evaluate(trees) is not none and is_nested_within(trees, deepest_nesting))
   claim if succeeds {
     result.is_sound()
       and result.input_count == trees.input_count
@@ -38,7 +39,9 @@ pub fn flatten<Op: Operation>(trees: Trees<Op>) -> Flat<Op> fails InvalidTrees {
     invariant after_statements(trees.statements[..at], input_count) is some(done)
       and identical(done.scope, flattener.scope)
       and identical(done.effects, flattener.operands().effects)
+    invariant every done in trees.statements[..at] { fits(done.value, deepest_nesting) }
 
+    proof first_statements_run(trees.statements, input_count, at + 1)
     flattener.add_statement(statement) catch problem {
       fail InvalidTrees { statement: at, problem }
     }
@@ -53,6 +56,11 @@ pub fn flatten<Op: Operation>(trees: Trees<Op>) -> Flat<Op> fails InvalidTrees {
 
 fn Flattener.add_statement(edit self, statement: Statement<Op>) fails Problem {
   proved require @is_sound() and @operands().values.size == 0
+  claim succeeds
+    == (fits(statement.value, deepest_nesting)
+      and evaluate_one(statement.value, old @scope, (old self).operands().effects) is some(state)
+      and state.values.size == statement.targets.size
+      and with_targets(old @scope, statement.targets, state.values) is not none)
   claim if succeeds {
     @is_sound()
       and @flat.input_count == old @flat.input_count
@@ -70,6 +78,7 @@ fn Flattener.add_statement(edit self, statement: Statement<Op>) fails Problem {
     invariant @is_sound()
     invariant identical(with_targets(old @scope, statement.targets[..at], values), some(@scope))
 
+    proof first_targets_are_new(old @scope, statement.targets, values, at + 1)
     number = target else continue
     if @slots.has(number) { fail :redefined_temporary(number) }
     @slots[number] = first_slot + at
@@ -78,8 +87,11 @@ fn Flattener.add_statement(edit self, statement: Statement<Op>) fails Problem {
 }
 
 fn Flattener.add_operands(edit self, expressions: [Expression<Op>], room: Int) fails Problem {
-  proved require @is_sound()
+  proved require @is_sound() and (room >= 0 or expressions.size == 0)
   spec effects = (old self).operands().effects
+  claim succeeds
+    == (evaluate_each(expressions, old @scope, effects) is not none
+      and every expression in expressions { fits(expression, room) })
   claim if succeeds {
     evaluate_each(expressions, old @scope, effects) is some(state)
       and state.values.size == expressions.size
@@ -90,7 +102,9 @@ fn Flattener.add_operands(edit self, expressions: [Expression<Op>], room: Int) f
     invariant evaluate_each(expressions[..at], old @scope, effects) is some(state)
       and state.values.size == at
       and @has_pushed(old self, state)
+    invariant every done in expressions[..at] { fits(done, room) }
 
+    proof first_expressions_run(expressions, old @scope, effects, at + 1)
     @add_expression(expression, 1, room)
   }
 }
@@ -98,7 +112,11 @@ fn Flattener.add_operands(edit self, expressions: [Expression<Op>], room: Int) f
 // The expression has to give `wanted` values, and nest at most `room` levels deep.
 fn Flattener.add_expression(edit self, expression: Expression<Op>, wanted: Size, room: Int)
     fails Problem {
-  proved require @is_sound()
+  proved require @is_sound() and room >= 0
+  claim succeeds
+    == (fits(expression, room)
+      and evaluate_one(expression, old @scope, (old self).operands().effects) is some(state)
+      and state.values.size == wanted)
   claim if succeeds {
     evaluate_one(expression, old @scope, (old self).operands().effects) is some(state)
       and state.values.size == wanted
@@ -222,4 +240,56 @@ spec fn Flattener.has_pushed(self, before: Flattener<Op>, state: State<Op>) -> B
   @is_sound()
     and identical(@scope, before.scope)
     and identical(@operands(), State { ..state, values: before.operands().values + state.values })
+}
+
+// If a whole list makes sense, so do its first few items. So it's right to stop at a bad one.
+
+proof fn first_statements_run<Op: Operation>(
+  statements: [Statement<Op>],
+  input_count: Int,
+  count: Int,
+) {
+  require 0 <= count <= statements.size
+  decreases statements.size
+  claim if after_statements(statements, input_count) is not none {
+    after_statements(statements[..count], input_count) is not none
+  }
+
+  if count < statements.size {
+    first_statements_run(statements[..statements.size - 1], input_count, count)
+  }
+}
+
+proof fn first_targets_are_new<Op: Operation>(
+  scope: Scope<Op>,
+  targets: [Size?],
+  values: [Value<Op>],
+  count: Int,
+) {
+  require 0 <= count <= targets.size
+  decreases targets.size
+  claim if with_targets(scope, targets, values) is not none {
+    with_targets(scope, targets[..count], values) is not none
+  }
+
+  if count < targets.size {
+    first_targets_are_new(scope, targets[..targets.size - 1], values, count)
+  }
+}
+
+proof fn first_expressions_run<Op: Operation>(
+  expressions: [Expression<Op>],
+  scope: Scope<Op>,
+  effects: [meaning.Call<Op>],
+  count: Int,
+) {
+  require 0 <= count <= expressions.size
+  decreases expressions.size
+  claim if evaluate_each(expressions, scope, effects) is not none {
+    evaluate_each(expressions[..count], scope, effects) is not none
+  }
+
+  if count < expressions.size {
+    first_expressions_run(expressions[..expressions.size - 1], scope, effects, count)
+  }
 }
