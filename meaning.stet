@@ -181,3 +181,32 @@ pub spec fn fits<Op: Operation>(expression: Expression<Op>, room: Int) -> Bool {
   :call(_, arguments) = expression else return true
   every argument in arguments { room > 0 and fits(argument, room - 1) }
 }
+
+// The work that's done. Neither code nor trees can branch or loop, so a run makes each call that's
+// written exactly once. These list the operations in that order, with side effects or without.
+
+pub spec fn work_of_code<Op: Operation>(code: [Instruction<Op>]) -> [Op] {
+  if code.size == 0 { return [] }
+  before = work_of_code(code[..code.size - 1])
+  if code[code.size - 1] is :apply(op) { before + [op] } else { before }
+}
+
+pub spec fn work_of_trees<Op: Operation>(trees: Trees<Op>) -> [Op] {
+  work_of_statements(trees.statements) + work_of_each(trees.results)
+}
+
+pub spec fn work_of_statements<Op: Operation>(statements: [Statement<Op>]) -> [Op] {
+  if statements.size == 0 { return [] }
+  last = statements.size - 1
+  work_of_statements(statements[..last]) + work_of_one(statements[last].value)
+}
+
+pub spec fn work_of_one<Op: Operation>(expression: Expression<Op>) -> [Op] {
+  if expression is :call(op, arguments) { work_of_each(arguments) + [op] } else { [] }
+}
+
+pub spec fn work_of_each<Op: Operation>(expressions: [Expression<Op>]) -> [Op] {
+  if expressions.size == 0 { return [] }
+  last = expressions.size - 1
+  work_of_each(expressions[..last]) + work_of_one(expressions[last])
+}

@@ -3,7 +3,7 @@
 
 pub module
 
-import ./meaning { evaluate, is_nested_within, run }
+import ./meaning { evaluate, is_nested_within, run, work_of_code, work_of_trees }
 import ./steps/building
 import ./steps/dataflow
 import ./steps/emitting
@@ -128,6 +128,9 @@ pub fn to_code<Op: Operation>(trees: Trees<Op>) -> List<Instruction<Op>> fails I
   claim if succeeds {
     evaluate(trees) is not none and identical(run(result, trees.input_count), evaluate(trees))
   }
+
+  // It calls just the operations that the trees call, in their order, so it computes nothing twice.
+  claim if succeeds { identical(work_of_code(result), work_of_trees(trees)) }
 
   tidying.tidy(emitting.code_of(flattening.flatten(trees)), proof_only(trees.input_count))
 }

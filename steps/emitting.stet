@@ -1,8 +1,8 @@
 // Turns flattened trees into stack code. The slots are kept on the stack, in order, below the
 // operands. A load copies its slot to the top, except for the last one, which moves it there.
-import ../meaning { State, Value, run }
+import ../meaning { State, Value, run, work_of_code }
 import ../stacktrees { Instruction, Operation }
-import ./flattening { Flat, Frame, after_step, loads_of, run_steps }
+import ./flattening { Flat, Frame, after_step, loads_of, run_steps, work_of_steps }
 import ./slots { Positions, removed_before }
 
 type Emitter<Op: Operation> {
@@ -18,6 +18,7 @@ type Emitter<Op: Operation> {
 pub fn code_of<Op: Operation>(flat: Flat<Op>) -> List<Instruction<Op>> {
   proved require flat.is_sound()
   claim identical(run(result, flat.input_count), some(flat.frame().operands))
+  claim identical(work_of_code(result), work_of_steps(flat.steps))
 
   var emitter = Emitter<Op> {
     loads_left: flat.loads,
@@ -34,6 +35,8 @@ pub fn code_of<Op: Operation>(flat: Flat<Op>) -> List<Instruction<Op>> {
     invariant every slot, count in emitter.loads_left {
       count == flat.loads[slot] - loads_of(flat.steps[..at], slot)
     }
+
+    invariant identical(work_of_code(emitter.code), work_of_steps(flat.steps[..at]))
 
     proof a_start_runs(flat.steps, flat.input_count, at + 1)
     spec frame = run_steps(flat.steps[..at], flat.input_count) else flat.frame()
@@ -54,6 +57,7 @@ fn Emitter.load(edit self, slot: Size, frame: ProofOnly<Frame<Op>>) {
   claim after_step(frame, :load(slot)) is some(next) and @reaches(next) and @holds_only_needed()
   claim @loads_left == (old @loads_left).with_item_at(slot, (old @loads_left)[slot] - 1)
   claim @input_count == old @input_count
+  claim identical(work_of_code(@code), work_of_code(old @code))
 
   @loads_left[slot] -= 1
   proof held_at(frame.slots, @positions.is_removed, @stored_count, slot)
@@ -69,6 +73,7 @@ fn Emitter.apply(edit self, op: Op, frame: ProofOnly<Frame<Op>>) {
   proved require @reaches(frame) and op.signature().takes <= @operand_count
   claim after_step(frame, :apply(op)) is some(next) and @reaches(next)
   claim identical(self, Emitter { ..old self, code: @code, operand_count: @operand_count })
+  claim identical(work_of_code(@code), work_of_code(old @code) + [op])
 
   @code.push(:apply(op))
   @operand_count += op.signature().gives - op.signature().takes
@@ -81,6 +86,7 @@ fn Emitter.store(edit self, frame: ProofOnly<Frame<Op>>) {
   spec next = after_step(frame, :store) else frame
   claim @reaches(next) and @holds_only_needed()
   claim @loads_left == old @loads_left and @input_count == old @input_count
+  claim identical(work_of_code(@code), work_of_code(old @code))
 
   proof held_after_store(frame.slots, frame.operands.values, @positions.is_removed, @operand_count)
   first = @stored_count
@@ -89,6 +95,7 @@ fn Emitter.store(edit self, frame: ProofOnly<Frame<Op>>) {
   @operand_count = 0
   for slot in reverse first..@stored_count {
     invariant @reaches(next) and @loads_left == old @loads_left and @input_count == old @input_count
+    invariant identical(work_of_code(@code), work_of_code(old @code))
     invariant every other, is_removed in @positions.is_removed {
       is_removed == ((other < first or slot <= other < @stored_count) and @loads_left[other] == 0)
     }
@@ -106,6 +113,7 @@ fn Emitter.move_to_top(edit self, slot: Size, frame: ProofOnly<Frame<Op>>) {
   claim after_step(frame, :load(slot)) is some(next) and @reaches(next)
   claim @positions.is_removed == (old @positions.is_removed).with_item_at(slot, true)
   claim @loads_left == old @loads_left and @input_count == old @input_count
+  claim identical(work_of_code(@code), work_of_code(old @code))
 
   proof held_at(frame.slots, @positions.is_removed, @stored_count, slot)
   proof held_after_removal(frame.slots, @positions.is_removed, @stored_count, slot)

@@ -1,7 +1,8 @@
 // Checks trees, and lists their steps in the order that they're evaluated.
 import ../meaning {
   Scope, State, Value, after_statements, applied, empty_scope, evaluate, evaluate_each,
-  evaluate_one, fits, is_nested_within, with_targets,
+  evaluate_one, fits, is_nested_within, with_targets, work_of_each, work_of_one, work_of_statements,
+  work_of_trees,
 }
 import ../stacktrees {
   Expression, InvalidTrees, Operation, Problem, Statement, Trees, deepest_nesting,
@@ -30,6 +31,8 @@ pub fn flatten<Op: Operation>(trees: Trees<Op>) -> Flat<Op> fails InvalidTrees {
       and identical(evaluate(trees), some(result.frame().operands))
   }
 
+  claim if succeeds { identical(work_of_steps(result.steps), work_of_trees(trees)) }
+
   input_count = trees.input_count
   flat = Flat<Op> { input_count, steps: [:store], loads: List.filled(input_count, 0) }
   var flattener = Flattener { flat, scope: proof_only(empty_scope<Op>(input_count)) }
@@ -40,6 +43,7 @@ pub fn flatten<Op: Operation>(trees: Trees<Op>) -> Flat<Op> fails InvalidTrees {
       and identical(done.scope, flattener.scope)
       and identical(done.effects, flattener.operands().effects)
     invariant every done in trees.statements[..at] { fits(done.value, deepest_nesting) }
+    invariant identical(flattener.work(), work_of_statements(trees.statements[..at]))
 
     proof first_statements_run(trees.statements, input_count, at + 1)
     flattener.add_statement(statement) catch problem {
@@ -70,6 +74,10 @@ fn Flattener.add_statement(edit self, statement: Statement<Op>) fails Problem {
       and identical(@operands(), State { ..state, values: [] })
   }
 
+  claim if succeeds {
+    identical(@work(), (old self).work() + work_of_one(statement.value))
+  }
+
   @add_expression(statement.value, statement.targets.size, deepest_nesting)
   spec values = @operands().values
   first_slot = @flat.loads.size
@@ -98,7 +106,12 @@ fn Flattener.add_operands(edit self, expressions: [Expression<Op>], room: Int) f
       and @has_pushed(old self, state)
   }
 
+  claim if succeeds {
+    identical(@work(), (old self).work() + work_of_each(expressions))
+  }
+
   for at, expression in expressions {
+    invariant identical(@work(), (old self).work() + work_of_each(expressions[..at]))
     invariant evaluate_each(expressions[..at], old @scope, effects) is some(state)
       and state.values.size == at
       and @has_pushed(old self, state)
@@ -121,6 +134,10 @@ fn Flattener.add_expression(edit self, expression: Expression<Op>, wanted: Size,
     evaluate_one(expression, old @scope, (old self).operands().effects) is some(state)
       and state.values.size == wanted
       and @has_pushed(old self, state)
+  }
+
+  claim if succeeds {
+    identical(@work(), (old self).work() + work_of_one(expression))
   }
 
   given = if expression is :call(op, _) { op.signature().gives } else { 1 }
@@ -198,6 +215,12 @@ pub spec fn loads_of<Op: Operation>(steps: [Step<Op>], slot: Int) -> Int {
   steps.count(step => step is :load(loaded) and loaded == slot)
 }
 
+pub spec fn work_of_steps<Op: Operation>(steps: [Step<Op>]) -> [Op] {
+  if steps.size == 0 { return [] }
+  before = work_of_steps(steps[..steps.size - 1])
+  if steps[steps.size - 1] is :apply(op) { before + [op] } else { before }
+}
+
 // Where the steps end, if they can be run.
 pub spec fn Flat.frame(self) -> Frame<Op> {
   run_steps(@steps, @input_count)
@@ -216,10 +239,13 @@ pub spec fn Flat.is_sound(self) -> Bool {
 spec fn Flat.extends(self, before: Flat<Op>, step: Step<Op>) -> Bool {
   @is_sound()
     and @input_count == before.input_count
+    and identical(@steps, before.steps + [step])
     and identical(after_step(before.frame(), step), some(@frame()))
 }
 
 spec fn Flattener.operands(self) -> State<Op> { @flat.frame().operands }
+
+spec fn Flattener.work(self) -> [Op] { work_of_steps(@flat.steps) }
 
 // The first slots hold the inputs, and each temporary's slot holds its value.
 spec fn Flattener.is_sound(self) -> Bool {

@@ -1,5 +1,5 @@
 // Removes shuffles that cancel out, and gives the shallow ones their usual names.
-import ../meaning { State, run, stepped }
+import ../meaning { State, run, stepped, work_of_code }
 import ../stacktrees { Instruction, Operation }
 
 pub fn tidy<Op: Operation>(
@@ -10,12 +10,15 @@ pub fn tidy<Op: Operation>(
     identical(run(result, input_count), run(code, input_count))
   }
 
+  claim identical(work_of_code(result), work_of_code(code))
+
   var out = List<Instruction<Op>>()
 
   // `out` ends with this many rolls of this depth.
   var roll_count: Size = 0, roll_depth: Size = 0
   for at, instruction in code {
     invariant roll_count <= roll_depth and ends_with_rolls(out, roll_count, roll_depth)
+    invariant identical(work_of_code(out), work_of_code(code[..at]))
     invariant if run(code[..at], input_count) is not none {
       identical(run(out, input_count), run(code[..at], input_count))
     }
@@ -32,6 +35,7 @@ pub fn tidy<Op: Operation>(
     if roll_count == depth {
       // This roll would put every value back where it was before the others.
       proof rolls_turn_the_top(out, input_count, roll_count, depth)
+      proof rolls_do_no_work(out, roll_count, depth)
       out.truncate(out.size - roll_count)
       roll_count = 0
     } else {
@@ -77,6 +81,14 @@ proof fn rolls_turn_the_top<Op: Operation>(
   if count > 0 {
     rolls_turn_the_top(code[..code.size - 1], input_count, count - 1, depth)
   }
+}
+
+proof fn rolls_do_no_work<Op: Operation>(code: [Instruction<Op>], count: Int, depth: Size) {
+  require ends_with_rolls(code, count, depth)
+  decreases count
+  claim identical(work_of_code(code[..code.size - count]), work_of_code(code))
+
+  if count > 0 { rolls_do_no_work(code[..code.size - 1], count - 1, depth) }
 }
 
 spec fn turned<Op: Operation>(state: State<Op>, depth: Int, count: Int) -> State<Op> {
