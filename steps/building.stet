@@ -29,7 +29,7 @@ pub fn trees_of<Op: Operation>(flow: Dataflow<Op>, plan: Plan) -> Trees<Op> {
 
     if plan.places[at] is :statement {
       value = builder.call(flow, plan.places, at)
-      targets = builder.name_outputs(flow, plan.uses[at])
+      targets = builder.name_outputs(flow, plan.uses.counts[at])
       statements.push(Statement { targets, value })
     } else {
       builder.targets.push([])
