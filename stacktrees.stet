@@ -115,7 +115,7 @@ pub fn to_trees<Op: Operation>(
   }
 
   flow = dataflow.dataflow_of(code)
-  building.trees_of(flow, planning.plan_of(flow, max_nesting))
+  building.trees_of(flow, planning.plan_of(flow, max_nesting), proof_only(max_nesting))
 }
 
 // Returns stack code that does what the trees do. It keeps inputs and temporaries on the stack, so

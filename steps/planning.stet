@@ -21,7 +21,7 @@ type Planner { plan: Plan, waiting_effects: List<Size>, front: Size }
 // when it's the latest that's still waiting.
 pub fn plan_of<Op: Operation>(flow: Dataflow<Op>, max_nesting: Nesting) -> Plan {
   proved require flow.is_sound()
-  claim result.places.size == flow.calls.size and result.uses.covers(flow, 0)
+  claim result.is_for(flow)
   claim walk_from(flow, result, 0, max_nesting, []) is some(walk)
     and identical(walk.effects, flow.state().effects)
 
@@ -153,6 +153,12 @@ fn Planner.place<Op: Operation>(
 }
 
 // The claims are written in terms of these definitions.
+
+// The plan has a place for each call, and a count for each of its outputs.
+pub spec fn Plan.is_for<Op: Operation>(self, flow: Dataflow<Op>) -> Bool {
+  @places.size == @uses.counts.size == flow.calls.size
+    and every at, counts in @uses.counts { counts.size == flow.calls[at].op.signature().gives }
+}
 
 spec fn Planner.is_sound<Op: Operation>(self, flow: Dataflow<Op>) -> Bool {
   @plan.uses.covers(flow, 0)
