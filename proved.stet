@@ -2,6 +2,7 @@
 // given, so this gives it an operation that can have any identity and any signature.
 import ./meaning { State, Value, inputs, run, run_on, stepped }
 import ./stacktrees { Instruction, Nesting, Operation, Signature, Trees }
+import ./steps/sizes
 
 pub data AnyOp { id: Int, declared: Signature }
 
@@ -10,10 +11,18 @@ pub AnyOp is Operation {
 }
 
 pub fn to_trees(code: [Instruction<AnyOp>], max_nesting: Nesting) -> Trees<AnyOp> {
+  claim never panics except [sizes.too_many_values, stacktrees.inputs_needed, "deep recursion"]
+  claim terminates
+
   stacktrees.to_trees(code, max_nesting)
 }
 
-pub fn to_code(trees: Trees<AnyOp>) -> List<Instruction<AnyOp>> { stacktrees.to_code(trees) }
+pub fn to_code(trees: Trees<AnyOp>) -> List<Instruction<AnyOp>> {
+  claim never panics except [sizes.too_many_values, "deep recursion"]
+  claim terminates
+
+  stacktrees.to_code(trees)
+}
 
 pub fn round_trip(
   code: [Instruction<AnyOp>],

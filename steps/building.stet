@@ -5,6 +5,7 @@ import ../meaning {
 import ../stacktrees { Expression, Operation, Statement, Trees }
 import ./dataflow { Dataflow, Source, is_made_before, value_of, values_of }
 import ./planning { Plan }
+import ./sizes { to_size }
 import ./walking { Walk, walk_call, walk_from, walk_sources }
 
 type Builder<Op: Operation> {
@@ -65,7 +66,7 @@ fn Builder.name_outputs(edit self, flow: Dataflow<Op>, plan: Plan) -> List<Size?
     } else {
       targets.push(@temporary_count)
       @scope = proof_only(@scope.with_temporary(@temporary_count, outputs[index]))
-      @temporary_count += 1
+      @temporary_count = to_size(@temporary_count + 1)
     }
   }
 

@@ -1,6 +1,7 @@
 // Counts the uses of each call's outputs. A use by a call that's left out doesn't count.
 import ../stacktrees { Operation }
 import ./dataflow { Call, Dataflow, Source }
+import ./sizes { to_size }
 
 // Both lists have an item for each call: the count for each of its outputs, and one of its uses.
 pub data Uses { counts: List<List<Size>>, sites: ProofOnly<List<Site>> }
@@ -43,7 +44,7 @@ fn Uses.add<Op: Operation>(edit self, flow: Dataflow<Op>, sources: [Source], use
     invariant @covers(flow, user + 1) and @has_counted(sources[..position], user)
 
     :output(at, index) = source else continue
-    @counts[at][index] += 1
+    @counts[at][index] = to_size(@counts[at][index] + 1)
     @sites = proof_only(@sites.with_item_at(at, Site { user, position }))
   }
 }

@@ -2,6 +2,7 @@
 // order, each knowing where its arguments come from.
 import ../meaning { State, Value, applied, called, picked, rolled, run, stepped }
 import ../stacktrees { Instruction, Operation, inputs_needed }
+import ./sizes { to_size }
 
 // An output is given by its call's position, and then by its own among that call's results.
 pub type Source = input(Size) | output(Size, Size)
@@ -17,12 +18,13 @@ pub fn dataflow_of<Op: Operation>(code: [Instruction<Op>]) -> Dataflow<Op> {
     (run(code, count) is not none) == (count >= result.input_count)
   }
 
-  input_count = Size(inputs_needed(code))
+  input_count = to_size(inputs_needed(code))
   stack = List.filled_by(input_count, number => Source.input(number))
   var flow = Dataflow<Op> { input_count, calls: [], stack }
   for at, instruction in code {
     invariant identical(run(code[..at], input_count), some(flow.state()))
 
+    proof first_instructions_run(code, input_count, at + 1)
     flow.step(instruction)
   }
 
@@ -30,7 +32,7 @@ pub fn dataflow_of<Op: Operation>(code: [Instruction<Op>]) -> Dataflow<Op> {
 }
 
 fn Dataflow.step(edit self, instruction: Instruction<Op>) {
-  proved require @is_sound()
+  proved require @is_sound() and stepped(@state(), instruction) is not none
   claim @is_sound() and @input_count == old @input_count
   claim identical(stepped((old self).state(), instruction), some(@state()))
 
@@ -47,7 +49,7 @@ fn Dataflow.step(edit self, instruction: Instruction<Op>) {
 }
 
 fn Dataflow.apply(edit self, op: Op) {
-  proved require @is_sound()
+  proved require @is_sound() and op.signature().takes <= @stack.size
   claim @is_sound() and @input_count == old @input_count
   claim identical(applied((old self).state(), op), some(@state()))
 
@@ -67,7 +69,7 @@ fn Dataflow.apply(edit self, op: Op) {
 }
 
 fn Dataflow.drop_top(edit self) {
-  proved require @is_sound()
+  proved require @is_sound() and @stack.size > 0
   claim @is_sound() and @input_count == old @input_count
   claim identical(meaning.dropped((old self).state()), some(@state()))
 
@@ -75,7 +77,7 @@ fn Dataflow.drop_top(edit self) {
 }
 
 fn Dataflow.pick(edit self, depth: Size) {
-  proved require @is_sound()
+  proved require @is_sound() and depth < @stack.size
   claim @is_sound() and @input_count == old @input_count
   claim identical(picked((old self).state(), depth), some(@state()))
 
@@ -83,7 +85,7 @@ fn Dataflow.pick(edit self, depth: Size) {
 }
 
 fn Dataflow.roll(edit self, depth: Size) {
-  proved require @is_sound()
+  proved require @is_sound() and depth < @stack.size
   claim @is_sound() and @input_count == old @input_count
   claim identical(rolled((old self).state(), depth), some(@state()))
 
@@ -140,5 +142,20 @@ pub spec fn value_of<Op: Operation>(calls: [Call<Op>], source: Source) -> Value<
     :output(at, index) if at < calls.size and index < calls[at].op.signature().gives =>
       called(calls[at].op, calls[at].before).values[index]
     :output(_, _) => :input(-1)
+  }
+}
+
+// If code has enough inputs, so do its first few instructions.
+proof fn first_instructions_run<Op: Operation>(
+  code: [Instruction<Op>],
+  input_count: Int,
+  count: Int,
+) {
+  require 0 <= count <= code.size
+  decreases code.size
+  claim if run(code, input_count) is not none { run(code[..count], input_count) is not none }
+
+  if count < code.size {
+    first_instructions_run(code[..code.size - 1], input_count, count)
   }
 }

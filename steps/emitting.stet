@@ -3,6 +3,7 @@
 import ../meaning { State, Value, run, work_of_code }
 import ../stacktrees { Instruction, Operation }
 import ./flattening { Flat, Frame, after_step, loads_of, run_steps, work_of_steps }
+import ./sizes { to_size }
 import ./slots { Positions, removed_before }
 
 type Emitter<Op: Operation> {
@@ -63,7 +64,7 @@ fn Emitter.load(edit self, slot: Size, frame: ProofOnly<Frame<Op>>) {
   proof held_at(frame.slots, @positions.is_removed, @stored_count, slot)
   if @loads_left[slot] > 0 {
     @code.push(:pick(@depth_of(slot)))
-    @operand_count += 1
+    @operand_count = to_size(@operand_count + 1)
   } else {
     @move_to_top(slot, frame)
   }
@@ -76,7 +77,7 @@ fn Emitter.apply(edit self, op: Op, frame: ProofOnly<Frame<Op>>) {
   claim identical(work_of_code(@code), work_of_code(old @code) + [op])
 
   @code.push(:apply(op))
-  @operand_count += op.signature().gives - op.signature().takes
+  @operand_count = to_size(@operand_count - op.signature().takes + op.signature().gives)
 }
 
 // The operands are already where their slots belong, but those that nothing loads have to go.
@@ -120,11 +121,11 @@ fn Emitter.move_to_top(edit self, slot: Size, frame: ProofOnly<Frame<Op>>) {
   @code.push(:roll(@depth_of(slot)))
   @positions.remove(slot)
   @held_count -= 1
-  @operand_count += 1
+  @operand_count = to_size(@operand_count + 1)
 }
 
-fn Emitter.depth_of(self, slot: Size) -> Size {
-  @held_count + @operand_count - 1 - @positions.of_slot(slot)
+inline fn Emitter.depth_of(self, slot: Size) -> Size {
+  to_size(@held_count + @operand_count - 1 - @positions.of_slot(slot))
 }
 
 // The code leaves the frame's slots on the stack, apart from the removed ones, and then its
