@@ -1,7 +1,9 @@
 // This file is only here for its proofs. A generic function is proved for the types that it's
 // given, so this gives it an operation that can have any identity and any signature.
-import ./meaning { State, Value, inputs, run, run_on, stepped }
-import ./stacktrees { Instruction, Nesting, Operation, Signature, Trees }
+import ./meaning { State, Value, fits, inputs, is_nested_within, run, run_on, stepped }
+import ./stacktrees {
+  Expression, Instruction, Nesting, Operation, Signature, Trees, deepest_nesting,
+}
 import ./steps/sizes
 
 pub data AnyOp { id: Int, declared: Signature }
@@ -29,6 +31,9 @@ pub fn round_trip(
   max_nesting: Nesting,
   spare: ProofOnly<List<Value<AnyOp>>>,
 ) -> (Size, List<Instruction<AnyOp>>) {
+  // `to_code` accepts whatever `to_trees` returns.
+  claim never fails
+
   // On the inputs that the trees expect, the new code leaves the same stack as the old, after the
   // same side effects.
   claim if succeeds {
@@ -43,6 +48,7 @@ pub fn round_trip(
   }
 
   trees = stacktrees.to_trees(code, max_nesting)
+  proof a_higher_limit_is_kept(trees, max_nesting, deepest_nesting)
   again = stacktrees.to_code(trees)
   proof spare_values_are_left_alone(code, spare, inputs<AnyOp>(trees.input_count))
   proof spare_values_are_left_alone(again, spare, inputs<AnyOp>(trees.input_count))
@@ -78,4 +84,28 @@ proof fn a_step_leaves_them_alone(
 
 spec fn on_top_of(spare: [Value<AnyOp>], state: State<AnyOp>) -> State<AnyOp> {
   State { ..state, values: spare + state.values }
+}
+
+proof fn a_higher_limit_is_kept(trees: Trees<AnyOp>, limit: Int, higher: Int) {
+  require limit <= higher, is_nested_within(trees, limit)
+  claim is_nested_within(trees, higher)
+
+  prove every statement in trees.statements { fits(statement.value, higher) } by {
+    fits_more_room(statement.value, limit, higher)
+  }
+
+  prove every expression in trees.results { fits(expression, higher) } by {
+    fits_more_room(expression, limit, higher)
+  }
+}
+
+proof fn fits_more_room(expression: Expression<AnyOp>, room: Int, more: Int) {
+  require room <= more, fits(expression, room)
+  claim fits(expression, more)
+
+  if expression is :call(_, arguments) {
+    prove every argument in arguments { fits(argument, more - 1) } by {
+      fits_more_room(argument, room - 1, more - 1)
+    }
+  }
 }

@@ -114,6 +114,9 @@ pub fn to_trees<Op: Operation>(
     (run(code, count) is not none) == (count >= result.input_count)
   }
 
+  // No calls are nested deeper than was asked for.
+  claim is_nested_within(result, max_nesting)
+
   flow = dataflow.dataflow_of(code)
   building.trees_of(flow, planning.plan_of(flow, max_nesting), proof_only(max_nesting))
 }
