@@ -210,3 +210,7 @@ pub spec fn work_of_each<Op: Operation>(expressions: [Expression<Op>]) -> [Op] {
   last = expressions.size - 1
   work_of_each(expressions[..last]) + work_of_one(expressions[last])
 }
+
+pub spec fn times<Op: Operation>(work: [Op], op: Op) -> Int {
+  work.count(each => identical(each, op))
+}

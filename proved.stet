@@ -1,6 +1,8 @@
 // This file is only here for its proofs. A generic function is proved for the types that it's
 // given, so this gives it an operation that can have any identity and any signature.
-import ./meaning { State, Value, fits, inputs, is_nested_within, run, run_on, stepped }
+import ./meaning {
+  State, Value, fits, inputs, is_nested_within, run, run_on, stepped, times, work_of_code,
+}
 import ./stacktrees {
   Expression, Instruction, Nesting, Operation, Signature, Trees, deepest_nesting,
 }
@@ -45,6 +47,13 @@ pub fn round_trip(
     run(code, result.0) is some(end)
       and identical(run_on(code, spare + inputs<AnyOp>(result.0)), some(on_top_of(spare, end)))
       and identical(run_on(result.1, spare + inputs<AnyOp>(result.0)), some(on_top_of(spare, end)))
+  }
+
+  // The new code calls no operation more often than the old did.
+  claim if succeeds {
+    every op: AnyOp {
+      times(work_of_code(result.1), op) <= times(work_of_code(code), op)
+    }
   }
 
   trees = stacktrees.to_trees(code, max_nesting)

@@ -3,7 +3,7 @@
 
 pub module
 
-import ./meaning { evaluate, is_nested_within, run, work_of_code, work_of_trees }
+import ./meaning { evaluate, is_nested_within, run, times, work_of_code, work_of_trees }
 import ./steps/building
 import ./steps/dataflow
 import ./steps/emitting
@@ -108,6 +108,11 @@ pub fn to_trees<Op: Operation>(
 ) -> Trees<Op> {
   // The trees are well formed, and leave the same stack as the code after the same side effects.
   claim evaluate(result) is not none and identical(evaluate(result), run(code, result.input_count))
+
+  // They call no operation more often than the code does, so a duplicated result is computed once.
+  claim every op: Op {
+    times(work_of_trees(result), op) <= times(work_of_code(code), op)
+  }
 
   // They expect exactly as many inputs as the code reaches for.
   claim every count: Size {

@@ -1,7 +1,7 @@
 // Builds the trees that a plan describes, by following its walk.
 import ../meaning {
   Call, Scope, State, after_statements, called, evaluate, evaluate_each, evaluate_one, fits,
-  is_nested_within, with_targets,
+  is_nested_within, with_targets, work_of_each, work_of_one, work_of_statements, work_of_trees,
 }
 import ../stacktrees { Expression, Operation, Statement, Trees }
 import ./dataflow { Dataflow, Source, is_made_before, value_of, values_of }
@@ -21,7 +21,7 @@ pub fn trees_of<Op: Operation>(flow: Dataflow<Op>, plan: Plan, room: ProofOnly<S
   spec whole = or_nothing(walk_from(flow, plan, 0, room, []))
   claim result.input_count == flow.input_count
   claim identical(evaluate(result), some(State { ..flow.state(), effects: whole.effects }))
-  claim is_nested_within(result, room)
+  claim is_nested_within(result, room) and identical(work_of_trees(result), whole.work)
 
   var builder = Builder<Op> { scope: proof_only(meaning.empty_scope<Op>(flow.input_count)) }
   var statements = List<Statement<Op>>()
@@ -34,6 +34,7 @@ pub fn trees_of<Op: Operation>(flow: Dataflow<Op>, plan: Plan, room: ProofOnly<S
       and identical(progress.scope, builder.scope)
       and identical(progress.effects, done.effects)
     invariant every statement in statements { fits(statement.value, room) }
+    invariant identical(work_of_statements(statements), done.work)
 
     if plan.places[at] is :statement {
       value = builder.call(flow, plan, at, room, proof_only(done.effects))
@@ -91,7 +92,7 @@ fn Builder.call(
   decreases (at, 1)
   spec walk = or_nothing(walk_call(flow, plan, at, room, effects))
   claim terminates
-  claim fits(result, room)
+  claim fits(result, room) and identical(work_of_one(result), walk.work)
   claim identical(
     evaluate_one(result, @scope, effects),
     some(State { values: outputs_of(flow.calls[at]), effects: walk.effects }),
@@ -121,6 +122,7 @@ fn Builder.expressions(
   decreases (user, 0)
   spec whole = or_nothing(walk_sources(flow, plan, sources, room, effects))
   claim result.size == sources.size and every expression in result { fits(expression, room) }
+  claim identical(work_of_each(result), whole.work)
   claim identical(
     evaluate_each(result, @scope, effects),
     some(State { values: values_of(flow.calls, sources), effects: whole.effects }),
@@ -136,6 +138,7 @@ fn Builder.expressions(
       some(State { values: values_of(flow.calls, sources[..position]), effects: done.effects }),
     )
     invariant every expression in expressions { fits(expression, room) }
+    invariant identical(work_of_each(expressions), done.work)
 
     expressions.push(match source {
       :input(number) => :input(number)

@@ -1,6 +1,6 @@
 // Runs stack code symbolically. That removes the shuffles, and leaves the calls in their original
 // order, each knowing where its arguments come from.
-import ../meaning { State, Value, applied, called, picked, rolled, run, stepped }
+import ../meaning { State, Value, applied, called, picked, rolled, run, stepped, work_of_code }
 import ../stacktrees { Instruction, Operation, inputs_needed }
 import ./sizes { to_size }
 
@@ -14,6 +14,7 @@ pub data Dataflow<Op: Operation> { input_count: Size, calls: List<Call<Op>>, sta
 
 pub fn dataflow_of<Op: Operation>(code: [Instruction<Op>]) -> Dataflow<Op> {
   claim result.is_sound() and identical(run(code, result.input_count), some(result.state()))
+  claim identical(result.work(), work_of_code(code))
   claim every count: Size {
     (run(code, count) is not none) == (count >= result.input_count)
   }
@@ -23,6 +24,7 @@ pub fn dataflow_of<Op: Operation>(code: [Instruction<Op>]) -> Dataflow<Op> {
   var flow = Dataflow<Op> { input_count, calls: [], stack }
   for at, instruction in code {
     invariant identical(run(code[..at], input_count), some(flow.state()))
+    invariant identical(flow.work(), work_of_code(code[..at]))
 
     proof first_instructions_run(code, input_count, at + 1)
     flow.step(instruction)
@@ -35,6 +37,7 @@ fn Dataflow.step(edit self, instruction: Instruction<Op>) {
   proved require @is_sound() and stepped(@state(), instruction) is not none
   claim @is_sound() and @input_count == old @input_count
   claim identical(stepped((old self).state(), instruction), some(@state()))
+  claim identical(@work(), (old self).work() + if instruction is :apply(op) { [op] } else { [] })
 
   match instruction {
     :apply(op) => @apply(op)
@@ -52,6 +55,7 @@ fn Dataflow.apply(edit self, op: Op) {
   proved require @is_sound() and op.signature().takes <= @stack.size
   claim @is_sound() and @input_count == old @input_count
   claim identical(applied((old self).state(), op), some(@state()))
+  claim identical(@work(), (old self).work() + [op])
 
   spec start = self
   first = @stack.size - op.signature().takes
@@ -98,6 +102,8 @@ fn Dataflow.roll(edit self, depth: Size) {
 pub spec fn Dataflow.state(self) -> State<Op> {
   State { values: values_of(@calls, @stack), effects: effects_before(@calls, @calls.size) }
 }
+
+pub spec fn Dataflow.work(self) -> [Op] { @calls.map(call => call.op) }
 
 pub spec fn Dataflow.is_sound(self) -> Bool {
   (every at in 0..@calls.size { is_sound_at(@calls, at, @input_count) })

@@ -1,5 +1,5 @@
 // Decides which calls are nested in the expression that uses them, and which get a statement.
-import ../meaning
+import ../meaning { times }
 import ../stacktrees { Nesting, Operation }
 import ./counting { Site, Uses, count_uses, sources_of }
 import ./dataflow { Dataflow, Source, effects_before }
@@ -24,6 +24,7 @@ pub fn plan_of<Op: Operation>(flow: Dataflow<Op>, max_nesting: Nesting) -> Plan 
   claim result.is_for(flow)
   claim walk_from(flow, result, 0, max_nesting, []) is some(walk)
     and identical(walk.effects, flow.state().effects)
+    and every op: Op { times(walk.work, op) <= times(flow.work(), op) }
 
   var planner = Planner.new(flow)
   planner.place_all(flow, flow.stack, proof_only(flow.calls.size), max_nesting)
@@ -31,6 +32,9 @@ pub fn plan_of<Op: Operation>(flow: Dataflow<Op>, max_nesting: Nesting) -> Plan 
     invariant planner.is_sound(flow) and planner.front == at
     invariant walk_from(flow, planner.plan, at, max_nesting, planner.effects(flow)) is some(walk)
       and identical(walk.effects, flow.state().effects)
+      and every op: Op {
+        times(walk.work, op) + planner.closed(flow, op) <= times(flow.work(), op)
+      }
 
     planner.step_back(flow, max_nesting)
   }
@@ -44,6 +48,7 @@ fn Planner.new<Op: Operation>(flow: Dataflow<Op>) -> Planner {
   claim result.is_sound(flow) and result.front == flow.calls.size
   claim every place in result.plan.places { place is :left_out }
   claim identical(result.effects(flow), flow.state().effects)
+  claim every op: Op { result.closed(flow, op) == times(flow.work(), op) }
 
   var waiting_effects = List<Size>()
   for at, call in flow.calls {
@@ -55,6 +60,7 @@ fn Planner.new<Op: Operation>(flow: Dataflow<Op>) -> Planner {
 
   proof same_effects(flow, end_of(waiting_effects, waiting_effects.size), flow.calls.size)
   plan = Plan { places: List.filled(flow.calls.size, :left_out), uses: count_uses(flow) }
+  proof all_are_closed(flow, plan.places, flow.calls.size)
   Planner { plan, waiting_effects, front: flow.calls.size }
 }
 
@@ -65,12 +71,17 @@ fn Planner.step_back<Op: Operation>(edit self, flow: Dataflow<Op>, room: Nesting
   claim if walk_from(flow, old @plan, old @front, room, (old self).effects(flow)) is some(rest) {
     walk_from(flow, @plan, @front, room, @effects(flow)) is some(walk)
       and identical(walk.effects, rest.effects)
+      and every op: Op {
+        times(walk.work, op) + @closed(flow, op)
+          <= times(rest.work, op) + (old self).closed(flow, op)
+      }
   }
 
   at = @front - 1
   call = flow.calls[at]
   @front = at
   if @plan.places[at] is :nested or not @plan.uses.is_needed(call, at) { return }
+  proof placing_opens(flow, @plan.places, at, :statement, at)
   @plan.places[at] = :statement
   if call.op.signature().has_side_effects {
     proof same_effects(flow, end_of(@waiting_effects, @waiting_effects.size - 1), at)
@@ -98,11 +109,17 @@ fn Planner.place_all<Op: Operation>(
   claim @is_sound(flow) and @follows(old self, user, 0)
   claim walk_sources(flow, @plan, sources, room, @effects(flow)) is some(walk)
     and identical(walk.effects, (old self).effects(flow))
+    and every op: Op {
+      times(walk.work, op) + @closed(flow, op) == (old self).closed(flow, op)
+    }
 
   for position, source in reverse sources {
     invariant @is_sound(flow) and @follows(old self, user, position)
     invariant walk_sources(flow, @plan, sources[position..], room, @effects(flow)) is some(walk)
       and identical(walk.effects, (old self).effects(flow))
+      and every op: Op {
+        times(walk.work, op) + @closed(flow, op) == (old self).closed(flow, op)
+      }
 
     spec before = self
     @place(flow, source, proof_only(Site { user, position }), room)
@@ -132,6 +149,9 @@ fn Planner.place<Op: Operation>(
   claim @is_sound(flow) and @follows(old self, site.user, site.position)
   claim walk_source(flow, @plan, source, room, @effects(flow)) is some(walk)
     and identical(walk.effects, (old self).effects(flow))
+    and every op: Op {
+      times(walk.work, op) + @closed(flow, op) == (old self).closed(flow, op)
+    }
 
   :output(at, _) = source else return
   call = flow.calls[at]
@@ -139,10 +159,12 @@ fn Planner.place<Op: Operation>(
   if not @plan.uses.is_used_once(at)
       or (room == 0 and not call.arguments.is_empty())
       or (has_side_effects and @waiting_effects.last() != at) {
+    proof placing_opens(flow, @plan.places, at, :statement, @front)
     @plan.places[at] = :statement
     return
   }
 
+  proof placing_opens(flow, @plan.places, at, :nested, @front)
   @plan.places[at] = :nested
   if has_side_effects {
     proof same_effects(flow, end_of(@waiting_effects, @waiting_effects.size - 1), at)
@@ -220,6 +242,18 @@ spec fn Planner.effects<Op: Operation>(self, flow: Dataflow<Op>) -> [meaning.Cal
   effects_before(flow.calls, end_of(@waiting_effects, @waiting_effects.size))
 }
 
+// How many calls of an operation aren't open yet. A walk only visits a call that has been opened,
+// which happens to each at most once.
+spec fn Planner.closed<Op: Operation>(self, flow: Dataflow<Op>, op: Op) -> Int {
+  not_nested(flow, @plan.places, op, @front)
+}
+
+spec fn not_nested<Op: Operation>(flow: Dataflow<Op>, places: [Place], op: Op, end: Int) -> Int {
+  if not 0 < end <= flow.calls.size { return 0 }
+  is_counted = places.get(end - 1) != :nested and identical(flow.calls[end - 1].op, op)
+  not_nested(flow, places, op, end - 1) + Int(is_counted)
+}
+
 // The position after the first `count` of these calls.
 spec fn end_of(calls: [Size], count: Int) -> Int {
   if 0 < count <= calls.size { calls[count - 1] + 1 } else { 0 }
@@ -245,4 +279,34 @@ proof fn same_effects<Op: Operation>(flow: Dataflow<Op>, start: Int, end: Int) {
   claim identical(effects_before(flow.calls, start), effects_before(flow.calls, end))
 
   if start < end { same_effects(flow, start, end - 1) }
+}
+
+proof fn all_are_closed<Op: Operation>(flow: Dataflow<Op>, places: [Place], end: Int) {
+  require 0 <= end <= flow.calls.size, every place in places { place is :left_out }
+  decreases end
+  claim every op: Op {
+    not_nested(flow, places, op, end) == times(flow.work()[..end], op)
+  }
+
+  if end > 0 { all_are_closed(flow, places, end - 1) }
+}
+
+// Giving a call a place only changes the count if that nests it.
+proof fn placing_opens<Op: Operation>(
+  flow: Dataflow<Op>,
+  places: [Place],
+  at: Int,
+  place: Place,
+  end: Int,
+) {
+  require 0 <= at < places.size == flow.calls.size, places[at] is not :nested
+  require 0 <= end <= places.size
+  decreases end
+  claim every op: Op {
+    not_nested(flow, places.with_item_at(at, place), op, end)
+      == not_nested(flow, places, op, end)
+        - Int(at < end and place is :nested and identical(flow.calls[at].op, op))
+  }
+
+  if end > 0 { placing_opens(flow, places, at, place, end - 1) }
 }
