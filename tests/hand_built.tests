@@ -109,7 +109,7 @@ fn slipped(take good: Trees<Word>, slip: Slip) -> Trees<Word> {
   trees
 }
 
-test "edited trees are refused exactly when they no longer make sense" (
+test "edited trees are refused exactly when they make no sense, at the first fault" (
   input_count: Few,
   moves: List<Move>,
   slip: Slip,
@@ -117,11 +117,26 @@ test "edited trees are refused exactly when they no longer make sense" (
   trees = slipped(written(input_count, moves), slip)
   inputs = sample_inputs(trees.input_count)
   expected = evaluate(trees, inputs) catch Malformed {} {
-    expect to_code(trees) fails InvalidTrees { .. }
+    expect refusal_of(trees) is some(refusal) and refusal.statement == first_bad_statement(trees)
     return
   }
 
   expect run(to_code(trees), inputs) == expected
+}
+
+fn refusal_of(trees: Trees<Word>) -> InvalidTrees? {
+  _ = to_code(trees) catch refusal { return refusal }
+  none
+}
+
+fn first_bad_statement(trees: Trees<Word>) -> Size? {
+  var start = Trees<Word> { input_count: trees.input_count, statements: [], results: [] }
+  for at, statement in trees.statements {
+    start.statements.push(statement)
+    _ = evaluate(start, sample_inputs(trees.input_count)) catch Malformed {} { return at }
+  }
+
+  none
 }
 
 test "a statement can be nested 1000 deep through any argument, and no deeper" {

@@ -1,6 +1,6 @@
-import stacktrees { Nesting, deepest_nesting, inputs_needed, to_trees }
+import stacktrees { Expression, Nesting, deepest_nesting, inputs_needed, to_trees }
 import ./machine { evaluate, nesting_of, run, sample_inputs }
-import ./words { Sketch, code_of, parse }
+import ./words { Shallow, Sketch, Word, code_of, parse }
 
 fn trees(source: Str, max_nesting: Nesting = deepest_nesting) -> Text {
   "{to_trees(parse(source), max_nesting)}".replace("\n", "; ")
@@ -72,4 +72,32 @@ test "the trees do what the code does" (sketches: List<Sketch>, max_nesting: Nes
   expect actual.stack == expected.stack and actual.effects == expected.effects
   expect Set.of(actual.computed.map(call => call.name)).size == actual.computed.size
   expect actual.computed.all(call => expected.computed.has(call))
+}
+
+test "statements are calls that matter, and names are used and numbered in order" (
+  sketches: List<Sketch>,
+  max_nesting: Shallow?,
+) {
+  recovered = to_trees(code_of(sketches), max_nesting else deepest_nesting)
+  var names = List<Size>()
+  for statement in recovered.statements {
+    targets = statement.targets.filter_map(target => target)
+    expect statement.value is :call(word, _) and (word.shape.has_side_effects or targets.size > 0)
+    names.extend(targets)
+  }
+
+  expect names == List.filled_by(names.size, at => Size(at))
+
+  var used = Set<Size>()
+  for statement in recovered.statements { add_names(edit used, statement.value) }
+  for expression in recovered.results { add_names(edit used, expression) }
+  expect used == Set.of(names)
+}
+
+fn add_names(edit names: Set<Size>, expression: Expression<Word>) {
+  match expression {
+    :input(_) => {}
+    :temporary(number) => names.add(number)
+    :call(_, arguments) => for argument in arguments { add_names(edit names, argument) }
+  }
 }
