@@ -59,8 +59,10 @@ pub fn round_trip(
   trees = stacktrees.to_trees(code, max_nesting)
   proof a_higher_limit_is_kept(trees, max_nesting, deepest_nesting)
   again = stacktrees.to_code(trees)
+
+  // The old code and the new agree on the inputs alone, and neither looks any deeper.
   proof spare_values_are_left_alone(code, spare, inputs<AnyOp>(trees.input_count))
-  proof spare_values_are_left_alone(again, spare, inputs<AnyOp>(trees.input_count))
+  proof spare_values_are_left_alone(again, spare, inputs<AnyOp>(trees.input_count))  // Likewise.
   (trees.input_count, again)
 }
 
@@ -103,6 +105,7 @@ proof fn a_higher_limit_is_kept(trees: Trees<AnyOp>, limit: Int, higher: Int) {
     fits_more_room(statement.value, limit, higher)
   }
 
+  // The same goes for the results.
   prove every expression in trees.results { fits(expression, higher) } by {
     fits_more_room(expression, limit, higher)
   }

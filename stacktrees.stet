@@ -41,7 +41,6 @@ pub fn inputs_needed<Op: Operation>(code: [Instruction<Op>]) -> Int {
 
   var inputs = 0, height = 0
   for at, instruction in code {
-    invariant inputs >= 0 and height >= 0
     invariant every count: Size {
       if run(code[..at], count) is some(state) {
         count >= inputs and state.values.size == count - inputs + height

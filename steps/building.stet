@@ -33,7 +33,6 @@ pub fn trees_of<Op: Operation>(flow: Dataflow<Op>, plan: Plan, room: ProofOnly<S
     invariant after_statements(statements, flow.input_count) is some(progress)
       and identical(progress.scope, builder.scope)
       and identical(progress.effects, done.effects)
-    invariant every statement in statements { fits(statement.value, room) }
     invariant identical(work_of_statements(statements), done.work)
 
     if plan.places[at] is :statement {

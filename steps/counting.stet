@@ -20,8 +20,6 @@ pub fn count_uses<Op: Operation>(flow: Dataflow<Op>) -> Uses {
 
   uses.add(flow, flow.stack, flow.calls.size)
   for at, call in reverse flow.calls {
-    invariant uses.covers(flow, at)
-
     if uses.is_needed(call, at) { uses.add(flow, call.arguments, at) }
   }
 

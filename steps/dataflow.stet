@@ -24,7 +24,6 @@ pub fn dataflow_of<Op: Operation>(code: [Instruction<Op>]) -> Dataflow<Op> {
   var flow = Dataflow<Op> { input_count, calls: [], stack }
   for at, instruction in code {
     invariant identical(run(code[..at], input_count), some(flow.state()))
-    invariant identical(flow.work(), work_of_code(code[..at]))
 
     proof first_instructions_run(code, input_count, at + 1)
     flow.step(instruction)

@@ -111,11 +111,9 @@ fn Flattener.add_operands(edit self, expressions: [Expression<Op>], room: Int) f
   }
 
   for at, expression in expressions {
-    invariant identical(@work(), (old self).work() + work_of_each(expressions[..at]))
     invariant evaluate_each(expressions[..at], old @scope, effects) is some(state)
       and state.values.size == at
       and @has_pushed(old self, state)
-    invariant every done in expressions[..at] { fits(done, room) }
 
     proof first_expressions_run(expressions, old @scope, effects, at + 1)
     @add_expression(expression, 1, room)

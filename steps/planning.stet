@@ -39,7 +39,7 @@ pub fn plan_of<Op: Operation>(flow: Dataflow<Op>, max_nesting: Nesting) -> Plan 
     planner.step_back(flow, max_nesting)
   }
 
-  prove planner.waiting_effects.size == 0 by { cases planner.waiting_effects.last() }
+  prove planner.waiting_effects.size == 0
   take planner.plan
 }
 
@@ -52,15 +52,11 @@ fn Planner.new<Op: Operation>(flow: Dataflow<Op>) -> Planner {
 
   var waiting_effects = List<Size>()
   for at, call in flow.calls {
-    invariant skips_no_effect(flow, waiting_effects)
-      and has_no_effects(flow, end_of(waiting_effects, waiting_effects.size), at)
-
     if call.op.signature().has_side_effects { waiting_effects.push(at) }
   }
 
   proof same_effects(flow, end_of(waiting_effects, waiting_effects.size), flow.calls.size)
   plan = Plan { places: List.filled(flow.calls.size, :left_out), uses: count_uses(flow) }
-  proof all_are_closed(flow, plan.places, flow.calls.size)
   Planner { plan, waiting_effects, front: flow.calls.size }
 }
 
@@ -279,16 +275,6 @@ proof fn same_effects<Op: Operation>(flow: Dataflow<Op>, start: Int, end: Int) {
   claim identical(effects_before(flow.calls, start), effects_before(flow.calls, end))
 
   if start < end { same_effects(flow, start, end - 1) }
-}
-
-proof fn all_are_closed<Op: Operation>(flow: Dataflow<Op>, places: [Place], end: Int) {
-  require 0 <= end <= flow.calls.size, every place in places { place is :left_out }
-  decreases end
-  claim every op: Op {
-    not_nested(flow, places, op, end) == times(flow.work()[..end], op)
-  }
-
-  if end > 0 { all_are_closed(flow, places, end - 1) }
 }
 
 // Giving a call a place only changes the count if that nests it.

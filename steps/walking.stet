@@ -140,7 +140,6 @@ pub proof fn walk_sources_lasts<Op: Operation>(
       walk_sources_lasts(flow, earlier, later, flow.calls[at].arguments, room - 1, effects)
     }
 
-    prove identical(walk_source(flow, later, sources[0], room, effects), some(first))
     walk_sources_lasts(flow, earlier, later, sources[1..], room, first.effects)
   }
 }
