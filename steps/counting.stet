@@ -20,6 +20,9 @@ pub fn count_uses<Op: Operation>(flow: Dataflow<Op>) -> Uses {
 
   uses.add(flow, flow.stack, flow.calls.size)
   for at, call in reverse flow.calls {
+    // Only later calls can use this one, and their uses are all counted by now.
+    invariant uses.covers(flow, at)
+
     if uses.is_needed(call, at) { uses.add(flow, call.arguments, at) }
   }
 

@@ -52,6 +52,10 @@ fn Planner.new<Op: Operation>(flow: Dataflow<Op>) -> Planner {
 
   var waiting_effects = List<Size>()
   for at, call in flow.calls {
+    // The list has every side effect before this call.
+    invariant skips_no_effect(flow, waiting_effects)
+      and has_no_effects(flow, end_of(waiting_effects, waiting_effects.size), at)
+
     if call.op.signature().has_side_effects { waiting_effects.push(at) }
   }
 
