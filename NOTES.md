@@ -10,7 +10,7 @@
   values, which isn't enough for every tree. So `pick` and `roll` are instructions too, both ways.
 - **Should there be a limit on inputs?** The spec gives none, so there is none, and `to_trees` panics
   on a `pick` or a `roll` so deep that the inputs don't fit in memory. `inputs_needed` lets a caller
-  refuse such code first.
+  refuse such code first. Nor is there a limit on how many values an operation gives.
 
 ## Rules that must always hold
 1. The trees compute what my code computed, whatever its inputs are.
@@ -19,7 +19,9 @@
    results are dropped.
 4. A duplicated result is computed once and named.
 5. The trees expect exactly as many inputs as my code reaches for.
-6. Trees that make no sense are refused, and never turned into code.
+6. Trees that make no sense are refused, and never turned into code. All others are accepted, up to
+   1,000 calls deep.
+7. The trees are never nested deeper than I asked for.
 
 ## Other rules
 - An input is never given a temporary, even if it's duplicated, since it has a name already.

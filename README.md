@@ -54,8 +54,9 @@ A value gets a name only if:
 - it would be nested more than 1,000 calls deep. `to_trees(code, max_nesting: 3)` lowers that.
 
 Each input takes memory, and one `pick(n)` asks for n + 1 of them. If you don't trust the code, look
-at `inputs_needed` first. In `to_trees`, a `roll(n)` takes time in proportion to n. Otherwise a
-million instructions go to trees and back in about a third of a second.
+at `inputs_needed` first. Each result takes memory too, so if the code can choose an operation's
+counts, as in `unpack(n)`, limit those yourself. In `to_trees`, a `roll(n)` takes time in proportion
+to n. Otherwise a million instructions go to trees and back in about a third of a second.
 
 ## Demo
 demo/main.stet is a small calculator language, whose numbers are operations too.
@@ -64,22 +65,40 @@ demo/main.stet is a small calculator language, whose numbers are operations too.
     tmp/demo dup mul read read swap sub print
 
 ## What's proved
-These hold for any code, signatures and inputs, whenever the call returns. meaning.stet defines what
-code and trees do.
-- The trees from `to_trees` are well formed, and give the stack that the code leaves. They have the
-  same side effects, each once, in the same order and with the same arguments. Which calls to nest
-  isn't proved: that choice is checked on every call, and a wrong one would panic.
-- If `to_code` accepts some trees, they're well formed, and its code leaves the same stack after the
-  same side effects.
-- So a trip to trees and back leaves the same stack, after the same side effects.
+These hold for any code, trees, signatures and inputs, whenever the call returns. meaning.stet
+defines what code and trees do, and the claims are in stacktrees.stet and proved.stet.
+- **Inputs.** Code runs on `inputs_needed` values or more, and runs out of values on any fewer. Its
+  trees expect that many.
+- **To trees.** The trees are well formed, and give the stack that the code leaves. They have the
+  same side effects, each once, in the same order and with the same arguments. They're nested no
+  deeper than `max_nesting`.
+- **Computed once.** The trees call no operation more often than the code does, with side effects or
+  without. So a duplicated result isn't computed again.
+- **To code.** `to_code` accepts all trees that are well formed and nested at most 1,000 deep,
+  however they were built, and refuses all others. Its code leaves the same stack after the same
+  side effects, and calls just the operations that the trees call, in their order.
+- **Round trip.** `to_code` accepts whatever `to_trees` returns. The new code leaves the same stack
+  as the old, after the same side effects, and calls no operation more often. Any spare values below
+  the inputs are left alone.
+
+Both conversions are also proved to end, and not to panic unless memory runs out, the call stack
+overflows, or a count of values passes 2^56. No rule is left to a check at run time.
+
+Where the proofs stop:
+- They take your signatures on trust, and assume that your `signature` method returns.
+- "Computed once" counts the calls of each operation, and not of each operation and its arguments.
+  It covers code in which every operation differs, and the package has no way to compare two.
+- `inputs_needed` panics if its own sums overflow an Int, which takes over a hundred operations that
+  each take or give some 2^56 values. `to_trees` calls it.
 
 ## What's only tested
-The tests use a separate stack machine, on generated programs and on every program of five
-instructions from a set of twelve.
-- A duplicated result without side effects is computed once, and no name could be replaced by its
-  expression, apart from those for depth.
-- No more inputs are asked for than the code reaches.
-- Neither conversion panics if its result fits in memory, and `to_code` accepts whatever `to_trees`
-  returns.
+The tests use a separate stack machine, on generated programs and hand-built trees, and on every
+program of five instructions from a set of twelve. They check the rules above again, and these:
+- No name could be replaced by its expression without repeating a call, reordering side effects or
+  nesting too deep.
+- Every name is used, names are numbered in order, an input gets none, and an unused operation
+  without side effects is left out.
+- A refusal points to the first statement that's wrong.
 
-Printing, the wording of errors and programs of a million instructions are tested by example.
+These are tested by example: printing, the reason that a refusal gives, the removal of needless
+shuffles, that 1,000 levels fit on the call stack, and programs of a million instructions.

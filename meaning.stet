@@ -177,6 +177,7 @@ pub spec fn is_nested_within<Op: Operation>(trees: Trees<Op>, limit: Int) -> Boo
     and every expression in trees.results { fits(expression, limit) }
 }
 
+// The same, for one expression.
 pub spec fn fits<Op: Operation>(expression: Expression<Op>, room: Int) -> Bool {
   :call(_, arguments) = expression else return true
   every argument in arguments { room > 0 and fits(argument, room - 1) }
@@ -211,6 +212,7 @@ pub spec fn work_of_each<Op: Operation>(expressions: [Expression<Op>]) -> [Op] {
   work_of_each(expressions[..last]) + work_of_one(expressions[last])
 }
 
+// How many of the calls are of this operation.
 pub spec fn times<Op: Operation>(work: [Op], op: Op) -> Int {
   work.count(each => identical(each, op))
 }

@@ -15,6 +15,7 @@ pub AnyOp is Operation {
 }
 
 pub fn to_trees(code: [Instruction<AnyOp>], max_nesting: Nesting) -> Trees<AnyOp> {
+  // Only a count or the stack can overflow. `inputs_needed` has no guards but those on its sums.
   claim never panics except [sizes.too_many_values, stacktrees.inputs_needed, "deep recursion"]
   claim terminates
 
