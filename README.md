@@ -55,8 +55,8 @@ A value gets a name only if:
 
 Each input takes memory, and one `pick(n)` asks for n + 1 of them. If you don't trust the code, look
 at `inputs_needed` first. Each result takes memory too, so if the code can choose an operation's
-counts, as in `unpack(n)`, limit those yourself. In `to_trees`, a `roll(n)` takes time in proportion
-to n. Otherwise a million instructions go to trees and back in about a third of a second.
+counts, as in `unpack(n)`, limit those yourself. A million instructions go to trees and back in
+about a third of a second, even if they roll values up from deep in the stack.
 
 ## Demo
 demo/main.stet is a small calculator language, whose numbers are operations too.
@@ -101,4 +101,5 @@ program of five instructions from a set of twelve. They check the rules above ag
 - A refusal points to the first statement that's wrong.
 
 These are tested by example: printing, the reason that a refusal gives, the removal of needless
-shuffles, that 1,000 levels fit on the call stack, and programs of a million instructions.
+shuffles, that 1,000 levels fit on the call stack, and programs of a million instructions. That time
+keeps in step with size is measured on about 150 repeated patterns.

@@ -3,6 +3,7 @@
 import ../meaning { State, Value, applied, called, picked, rolled, run, stepped, work_of_code }
 import ../stacktrees { Instruction, Operation, inputs_needed }
 import ./sizes { to_size }
+import ./stack { Stack }
 
 // An output is given by its call's position, and then by its own among that call's results.
 pub type Source = input(Size) | output(Size, Size)
@@ -12,6 +13,9 @@ pub data Call<Op: Operation> { op: Op, arguments: List<Source>, before: ProofOnl
 
 pub data Dataflow<Op: Operation> { input_count: Size, calls: List<Call<Op>>, stack: List<Source> }
 
+// A dataflow that's being made.
+type Runner<Op: Operation> { input_count: Size, calls: List<Call<Op>>, stack: Stack<Source> }
+
 pub fn dataflow_of<Op: Operation>(code: [Instruction<Op>]) -> Dataflow<Op> {
   claim result.is_sound() and identical(run(code, result.input_count), some(result.state()))
   claim identical(result.work(), work_of_code(code))
@@ -20,19 +24,20 @@ pub fn dataflow_of<Op: Operation>(code: [Instruction<Op>]) -> Dataflow<Op> {
   }
 
   input_count = to_size(inputs_needed(code))
-  stack = List.filled_by(input_count, number => Source.input(number))
-  var flow = Dataflow<Op> { input_count, calls: [], stack }
+  stack = Stack.new(List.filled_by(input_count, number => Source.input(number)))
+  var runner = Runner<Op> { input_count, calls: [], stack }
   for at, instruction in code {
-    invariant identical(run(code[..at], input_count), some(flow.state()))
+    invariant identical(run(code[..at], input_count), some(runner.state()))
 
     proof first_instructions_run(code, input_count, at + 1)
-    flow.step(instruction)
+    runner.step(instruction)
   }
 
-  flow
+  sources = runner.stack.pop_many(runner.stack.size())
+  Dataflow { input_count, calls: take runner.calls, stack: sources }
 }
 
-fn Dataflow.step(edit self, instruction: Instruction<Op>) {
+fn Runner.step(edit self, instruction: Instruction<Op>) {
   proved require @is_sound() and stepped(@state(), instruction) is not none
   claim @is_sound() and @input_count == old @input_count
   claim identical(stepped((old self).state(), instruction), some(@state()))
@@ -50,19 +55,19 @@ fn Dataflow.step(edit self, instruction: Instruction<Op>) {
   }
 }
 
-fn Dataflow.apply(edit self, op: Op) {
-  proved require @is_sound() and op.signature().takes <= @stack.size
+fn Runner.apply(edit self, op: Op) {
+  proved require @is_sound() and op.signature().takes <= @stack.values().size
   claim @is_sound() and @input_count == old @input_count
   claim identical(applied((old self).state(), op), some(@state()))
   claim identical(@work(), (old self).work() + [op])
 
   spec start = self
-  first = @stack.size - op.signature().takes
-  arguments = @stack.split_off(first)
+  spec first = @stack.values().size - op.signature().takes
+  arguments = @stack.pop_many(op.signature().takes)
   spec before = State { ..start.state(), values: start.state().values[first..] }
   @stack.append(List.filled_by(op.signature().gives, index => Source.output(@calls.size, index)))
   @calls.push(Call { op, arguments, before: proof_only(before) })
-  prove every source in start.stack {
+  prove every source in start.stack.values() {
     identical(value_of(@calls, source), value_of(start.calls, source))
   }
 
@@ -71,42 +76,52 @@ fn Dataflow.apply(edit self, op: Op) {
   prove identical(@state().values, start.state().values[..first] + called(op, before).values)
 }
 
-fn Dataflow.drop_top(edit self) {
-  proved require @is_sound() and @stack.size > 0
+fn Runner.drop_top(edit self) {
+  proved require @is_sound() and @stack.values().size > 0
   claim @is_sound() and @input_count == old @input_count
   claim identical(meaning.dropped((old self).state()), some(@state()))
 
-  _ = @stack.remove(@stack.size - 1)
+  _ = @stack.remove(0)
 }
 
-fn Dataflow.pick(edit self, depth: Size) {
-  proved require @is_sound() and depth < @stack.size
+fn Runner.pick(edit self, depth: Size) {
+  proved require @is_sound() and depth < @stack.values().size
   claim @is_sound() and @input_count == old @input_count
   claim identical(picked((old self).state(), depth), some(@state()))
 
-  @stack.push(@stack[@stack.size - 1 - depth])
+  @stack.push(@stack.get(depth))
 }
 
-fn Dataflow.roll(edit self, depth: Size) {
-  proved require @is_sound() and depth < @stack.size
+fn Runner.roll(edit self, depth: Size) {
+  proved require @is_sound() and depth < @stack.values().size
   claim @is_sound() and @input_count == old @input_count
   claim identical(rolled((old self).state(), depth), some(@state()))
 
-  source = @stack.remove(@stack.size - 1 - depth)
+  source = @stack.remove(depth)
   @stack.push(source)
 }
 
 // The claims are written in terms of these definitions.
 
-pub spec fn Dataflow.state(self) -> State<Op> {
-  State { values: values_of(@calls, @stack), effects: effects_before(@calls, @calls.size) }
-}
+pub spec fn Dataflow.state(self) -> State<Op> { state_of(@calls, @stack) }
 
 pub spec fn Dataflow.work(self) -> [Op] { @calls.map(call => call.op) }
 
-pub spec fn Dataflow.is_sound(self) -> Bool {
-  (every at in 0..@calls.size { is_sound_at(@calls, at, @input_count) })
-    and every source in @stack { is_made_before(@calls, source, @calls.size, @input_count) }
+pub spec fn Dataflow.is_sound(self) -> Bool { are_sound(@calls, @stack, @input_count) }
+
+spec fn Runner.state(self) -> State<Op> { state_of(@calls, @stack.values()) }
+
+spec fn Runner.work(self) -> [Op] { @calls.map(call => call.op) }
+
+spec fn Runner.is_sound(self) -> Bool { are_sound(@calls, @stack.values(), @input_count) }
+
+pub spec fn state_of<Op: Operation>(calls: [Call<Op>], stack: [Source]) -> State<Op> {
+  State { values: values_of(calls, stack), effects: effects_before(calls, calls.size) }
+}
+
+pub spec fn are_sound<Op: Operation>(calls: [Call<Op>], stack: [Source], input_count: Int) -> Bool {
+  (every at in 0..calls.size { is_sound_at(calls, at, input_count) })
+    and every source in stack { is_made_before(calls, source, calls.size, input_count) }
 }
 
 // A call's arguments come from earlier calls, and its `before` is right.

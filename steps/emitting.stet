@@ -1,10 +1,10 @@
 // Turns flattened trees into stack code. The slots are kept on the stack, in order, below the
 // operands. A load copies its slot to the top, except for the last one, which moves it there.
-import ../meaning { State, Value, run, work_of_code }
+import ../meaning { State, run, work_of_code }
 import ../stacktrees { Instruction, Operation }
 import ./flattening { Flat, Frame, after_step, loads_of, run_steps, work_of_steps }
 import ./sizes { to_size }
-import ./slots { Positions, removed_before }
+import ./slots { Positions, held, held_after_removal, held_after_store, held_at, none_held }
 
 type Emitter<Op: Operation> {
   code: List<Instruction<Op>> = [],
@@ -147,70 +147,6 @@ spec fn Emitter.holds_only_needed(self) -> Bool {
   every slot, is_removed in @positions.is_removed {
     is_removed == (slot < @stored_count and @loads_left.get(slot) == 0)
   }
-}
-
-// The values before `end` that haven't been removed.
-spec fn held<Op: Operation>(values: [Value<Op>], is_removed: [Bool], end: Int) -> [Value<Op>] {
-  require 0 <= end <= values.size, end <= is_removed.size
-  claim result.size == end - removed_before(is_removed, end)
-
-  if end == 0 { return [] }
-  before = held(values, is_removed, end - 1)
-  if is_removed[end - 1] { before } else { before + [values[end - 1]] }
-}
-
-proof fn held_at<Op: Operation>(values: [Value<Op>], is_removed: [Bool], end: Int, slot: Int) {
-  require 0 <= slot < end <= values.size, end <= is_removed.size, not is_removed[slot]
-  claim identical(
-    held(values, is_removed, end).get(slot - removed_before(is_removed, slot)),
-    some(values[slot]),
-  )
-}
-
-proof fn held_after_removal<Op: Operation>(
-  values: [Value<Op>],
-  is_removed: [Bool],
-  end: Int,
-  slot: Int,
-) {
-  require 0 <= slot < is_removed.size,
-    0 <= end <= values.size,
-    end <= is_removed.size,
-    not is_removed[slot]
-  decreases end
-
-  spec before = held(values, is_removed, end)
-  spec position = slot - removed_before(is_removed, slot)
-  claim if slot < end { 0 <= position < before.size }
-  claim identical(
-    held(values, is_removed.with_item_at(slot, true), end),
-    if slot < end { before.without(position) } else { before },
-  )
-
-  if end > 0 { held_after_removal(values, is_removed, end - 1, slot) }
-}
-
-proof fn held_after_store<Op: Operation>(
-  values: [Value<Op>],
-  added: [Value<Op>],
-  is_removed: [Bool],
-  count: Int,
-) {
-  require 0 <= count <= added.size, values.size + count <= is_removed.size
-  require every slot in values.size..values.size + count { not is_removed[slot] }
-  decreases count
-  claim identical(
-    held(values + added, is_removed, values.size + count),
-    held(values, is_removed, values.size) + added[..count],
-  )
-
-  if count > 0 { held_after_store(values, added, is_removed, count - 1) }
-}
-
-proof fn none_held<Op: Operation>(values: [Value<Op>], is_removed: [Bool], end: Int) {
-  require 0 <= end <= values.size, end <= is_removed.size
-  require every slot in 0..end { is_removed[slot] }
-  claim held(values, is_removed, end).size == 0
 }
 
 // If steps can be run, so can the first few, which fill no more slots than all of them do.
