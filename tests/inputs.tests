@@ -1,6 +1,6 @@
-import stacktrees { inputs_needed }
+import stacktrees { Signature, inputs_needed }
 import ./machine { Underflow, run, sample_inputs }
-import ./words { Sketch, code_of, parse }
+import ./words { Code, Sketch, Word, code_of, parse }
 
 fn inputs_of(source: Str) -> Int { inputs_needed(parse(source)) }
 
@@ -24,4 +24,16 @@ test "code runs on the inputs that it's said to need, and not on fewer" (sketche
   if count > 0 {
     expect run(code, sample_inputs(count - 1)) fails Underflow {}
   }
+}
+
+fn many_calls(takes: Size, gives: Size) -> Code {
+  List.filled(200, :apply(Word { name: "huge", shape: Signature { takes, gives } }))
+}
+
+test "code whose counts add up to more than an Int holds still gets an answer" {
+  unpacking = many_calls(0, Size.largest())
+  packing = many_calls(Size.largest(), 0)
+  expect inputs_needed(unpacking) == 0
+  expect inputs_needed(unpacking + packing + parse("add")) == 2
+  expect inputs_needed(packing) == Int.max_value()
 }
