@@ -14,9 +14,17 @@ pub AnyOp is Operation {
   fn signature(self) -> Signature { @declared }
 }
 
+pub fn inputs_needed(code: [Instruction<AnyOp>]) -> Int {
+  // It's safe to ask this about code that isn't trusted.
+  claim never panics
+  claim terminates
+
+  stacktrees.inputs_needed(code)
+}
+
 pub fn to_trees(code: [Instruction<AnyOp>], max_nesting: Nesting) -> Trees<AnyOp> {
-  // Only a count or the stack can overflow. `inputs_needed` has no guards but those on its sums.
-  claim never panics except [sizes.too_many_values, stacktrees.inputs_needed, "deep recursion"]
+  // Only a count or the stack can overflow.
+  claim never panics except [sizes.too_many_values, "deep recursion"]
   claim terminates
 
   stacktrees.to_trees(code, max_nesting)

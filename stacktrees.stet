@@ -33,15 +33,16 @@ pub type Instruction<Op: Operation> =
   | pick(Size)  // Copies the value that has this many above it, so pick(0) is dup.
   | roll(Size)  // Moves that value to the top, so roll(1) is swap.
 
-// Returns how many values have to be on the stack before the code runs.
+// Returns how many values have to be on the stack before the code runs, or the largest Int if it's
+// more than that.
 pub fn inputs_needed<Op: Operation>(code: [Instruction<Op>]) -> Int {
   // The code runs on that many values or more, and runs out of values on any fewer.
   claim result >= 0
-  claim every count: Size { (run(code, count) is not none) == (count >= result) }
+  claim every count in 0..Int.max_value() { (run(code, count) is not none) == (count >= result) }
 
   var inputs = 0, height = 0
   for at, instruction in code {
-    invariant every count: Size {
+    invariant every count in 0..Int.max_value() {
       if run(code[..at], count) is some(state) {
         count >= inputs and state.values.size == count - inputs + height
       } else {
