@@ -68,7 +68,8 @@ demo/main.stet is a small calculator language, whose numbers are operations too.
 These hold for any code, trees, signatures and inputs, whenever the call returns. meaning.stet
 defines what code and trees do, and the claims are in stacktrees.stet and proved.stet.
 - **Inputs.** Code runs on `inputs_needed` values or more, and runs out of values on any fewer. Its
-  trees expect that many.
+  trees expect that many. `inputs_needed` always ends and never panics. If the count is too large for
+  an Int, it returns the largest Int.
 - **To trees.** The trees are well formed, and give the stack that the code leaves. They have the
   same side effects, each once, in the same order and with the same arguments. They're nested no
   deeper than `max_nesting`.
@@ -88,8 +89,6 @@ Where the proofs stop:
 - They take your signatures on trust, and assume that your `signature` method returns.
 - "Computed once" counts the calls of each operation, and not of each operation and its arguments.
   It covers code in which every operation differs, and the package has no way to compare two.
-- `inputs_needed` panics if its own sums overflow an Int, which takes over a hundred operations that
-  each take or give some 2^56 values. `to_trees` calls it.
 
 ## What's only tested
 The tests use a separate stack machine, on generated programs and hand-built trees, and on every

@@ -40,8 +40,10 @@ pub fn inputs_needed<Op: Operation>(code: [Instruction<Op>]) -> Int {
   claim result >= 0
   claim every count in 0..Int.max_value() { (run(code, count) is not none) == (count >= result) }
 
-  var inputs = 0, height = 0
+  // Each count fits in an Int, but their sums may not.
+  var inputs: i128 = 0, height: i128 = 0
   for at, instruction in code {
+    invariant 0 <= inputs <= at * (Size.largest() + 2) and 0 <= height <= at * (Size.largest() + 2)
     invariant every count in 0..Int.max_value() {
       if run(code[..at], count) is some(state) {
         count >= inputs and state.values.size == count - inputs + height
@@ -59,7 +61,7 @@ pub fn inputs_needed<Op: Operation>(code: [Instruction<Op>]) -> Int {
     height += gives - takes
   }
 
-  inputs
+  Int(min(inputs, Int.max_value()))
 }
 
 // Returns how many values an instruction reaches, and how many it leaves in their place.
