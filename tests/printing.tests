@@ -1,5 +1,5 @@
-import stacktrees { Statement, Trees }
-import ./words { Word, call, parse }
+import stacktrees { Expression, Statement, Trees }
+import ./words { Word, call, parse, word }
 
 test "a constant has no parentheses, and any other call does" {
   expect "{call("add", [call("3"), call("neg", [call("read")])])}" == "add(3, neg(read()))"
@@ -25,4 +25,12 @@ test "an instruction is shown by its name" {
       .map(instruction => "{instruction}")
       .join(" ")
     == "3 drop dup over swap rot pick(2) roll(3)"
+}
+
+test "an expression that's far too deep for to_code can still be printed" {
+  depth = 1_000_000
+  var chain = Expression<Word>.input(0)
+  for _ in 0..depth { chain = :call(word("neg"), [chain]) }
+  is_right = "{chain}" == "{"neg(".repeat(depth)}in0{")".repeat(depth)}"
+  expect is_right
 }
