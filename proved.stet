@@ -14,6 +14,10 @@ pub AnyOp is Operation {
   fn signature(self) -> Signature { @declared }
 }
 
+pub AnyOp is Shown {
+  fn text(self) -> Text { "{@id}" }
+}
+
 pub fn inputs_needed(code: [Instruction<AnyOp>]) -> Int {
   // It's safe to ask this about code that isn't trusted.
   claim never panics
@@ -35,6 +39,14 @@ pub fn to_code(trees: Trees<AnyOp>) -> List<Instruction<AnyOp>> {
   claim terminates
 
   stacktrees.to_code(trees)
+}
+
+pub fn printed(trees: Trees<AnyOp>) -> Text {
+  // Any trees can be printed, however malformed or deep they are.
+  claim never panics
+  claim terminates
+
+  "{trees}"
 }
 
 pub fn round_trip(
