@@ -30,6 +30,6 @@
 - `to_trees` numbers temporaries from 0, in the order that they're defined. `to_code` accepts any
   numbers, but each may be defined only once.
 - `to_code` runs every statement that it's given, even an unused one without side effects.
-- `to_code` refuses calls that are nested more than 1,000 deep. Printing has no such check, so a
-  hand-built tree that's far deeper can overflow the stack.
+- `to_code` refuses calls that are nested more than 1,000 deep. Deeper trees can still be printed,
+  but comparing ones that are far deeper by `==` can overflow the stack.
 - The code from `to_code` may need fewer inputs than the original: `swap swap` comes back empty.

@@ -83,10 +83,11 @@ defines what code and trees do, and the claims are in stacktrees.stet and proved
   the inputs are left alone.
 
 Both conversions are also proved to end, and not to panic unless memory runs out, the call stack
-overflows, or a count of values passes 2^56. No rule is left to a check at run time.
+overflows, or a count of values passes 2^56. No rule is left to a check at run time. Printing ends and
+doesn't panic on any trees, however deep they are, unless memory runs out.
 
 Where the proofs stop:
-- They take your signatures on trust, and assume that your `signature` method returns.
+- They take your signatures on trust, and assume that your `signature` and `text` methods return.
 - "Computed once" counts the calls of each operation, and not of each operation and its arguments.
   It covers code in which every operation differs, and the package has no way to compare two.
 
@@ -99,6 +100,6 @@ program of five instructions from a set of twelve. They check the rules above ag
   without side effects is left out.
 - A refusal points to the first statement that's wrong.
 
-These are tested by example: printing, the reason that a refusal gives, the removal of needless
+These are tested by example: what's printed, the reason that a refusal gives, the removal of needless
 shuffles, that 1,000 levels fit on the call stack, and programs of a million instructions. That time
 keeps in step with size is measured on about 150 repeated patterns.

@@ -31,7 +31,11 @@ pub fn statement_text<Op: Operation + Shown>(statement: Statement<Op>) -> Text {
 
 pub fn expression_text<Op: Operation + Shown>(expression: Expression<Op>) -> Text {
   var out = ""
-  add_expression(edit out, expression)
+  if add_start(edit out, expression) is some(arguments) {
+    add_list(edit out, arguments)
+    out.add(")")
+  }
+
   out
 }
 
@@ -39,26 +43,58 @@ fn target_text(target: Size?) -> Text {
   if target is some(number) { "t{number}" } else { "_" }
 }
 
-fn add_expression<Op: Operation + Shown>(edit out: Text, expression: Expression<Op>) {
+// Hand-built trees can be of any depth, so this keeps a list of its own in place of recursion.
+fn add_list<Op: Operation + Shown>(edit out: Text, expressions: [Expression<Op>]) {
+  // `enclosing` has the expressions that follow each call whose parenthesis is open.
+  var rest = expressions, enclosing = List<[Expression<Op>]>()
+  loop {
+    decreases steps_for(rest) + enclosing.sum(following => 1 + steps_for(following))
+
+    if rest is [first, ..] {
+      rest = rest[1..]
+      if add_start(edit out, first) is some(arguments) {
+        enclosing.push(rest)
+        rest = arguments
+        continue
+      }
+    } else {
+      rest = enclosing.pop() else return
+      out.add(")")
+    }
+
+    if not rest.is_empty() { out.add(", ") }
+  }
+}
+
+// Writes an expression up to its opening parenthesis. If it has one, returns what goes inside.
+fn add_start<Op: Operation + Shown>(
+  edit out: Text,
+  expression: Expression<Op>,
+) -> [Expression<Op>]? {
+  from expression
+
   match expression {
     :input(number) => out.add("in{number}")
     :temporary(number) => out.add("t{number}")
     :call(op, []) if is_constant(op) => out.add("{op}")
     :call(op, arguments) => {
       out.add("{op}(")
-      add_list(edit out, arguments)
-      out.add(")")
+      return arguments[..]
     }
   }
-}
 
-fn add_list<Op: Operation + Shown>(edit out: Text, expressions: [Expression<Op>]) {
-  for at, expression in expressions {
-    if at > 0 { out.add(", ") }
-    add_expression(edit out, expression)
-  }
+  none
 }
 
 fn is_constant(op: any Operation) -> Bool {
   op.signature() == Signature { takes: 0, gives: 1, has_side_effects: false }
+}
+
+// `add_list` takes at most this many steps: one to start each expression, and one to close it.
+spec fn steps_for<Op: Operation>(expressions: [Expression<Op>]) -> Int {
+  claim result >= 0
+
+  if expressions.size == 0 { return 0 }
+  inside = if expressions[0] is :call(_, arguments) { steps_for(arguments) } else { 0 }
+  2 + inside + steps_for(expressions[1..])
 }
