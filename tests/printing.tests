@@ -1,4 +1,4 @@
-import stacktrees { Expression, Statement, Trees }
+import stacktrees { Expression, Signature, Statement, Trees, to_trees }
 import ./words { Word, call, parse, word }
 
 test "a constant has no parentheses, and any other call does" {
@@ -33,4 +33,10 @@ test "an expression that's far too deep for to_code can still be printed" {
   for _ in 0..depth { chain = :call(word("neg"), [chain]) }
   is_right = "{chain}" == "{"neg(".repeat(depth)}in0{")".repeat(depth)}"
   expect is_right
+}
+
+test "a constant that's called t0 or in0 isn't printed like a temporary or an input" {
+  variable = Word { name: each("t0", "in0"), shape: Signature { takes: 0, gives: 1 } }
+  trees = to_trees(parse("read dup") + [:apply(variable)] + parse("sub rot"))
+  expect "{trees}" == "t0 = read()\nreturn t0, sub(t0, {variable}()), in0"
 }
