@@ -33,3 +33,5 @@
 - `to_code` refuses calls that are nested more than 1,000 deep. Deeper trees can still be printed,
   but comparing ones that are far deeper by `==` can overflow the stack.
 - The code from `to_code` may need fewer inputs than the original: `swap swap` comes back empty.
+- A constant is printed without parentheses, unless it would look like a temporary or an input. So a
+  variable that's called `t0` or `in0` is printed as `t0()` or `in0()`.

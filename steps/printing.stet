@@ -76,10 +76,13 @@ fn add_start<Op: Operation + Shown>(
   match expression {
     :input(number) => out.add("in{number}")
     :temporary(number) => out.add("t{number}")
-    :call(op, []) if is_constant(op) => out.add("{op}")
     :call(op, arguments) => {
-      out.add("{op}(")
-      return arguments[..]
+      name = "{op}"
+      out.add(name)
+      if not (arguments.is_empty() and is_constant(op)) or looks_generated(name) {
+        out.add("(")
+        return arguments[..]
+      }
     }
   }
 
@@ -88,6 +91,12 @@ fn add_start<Op: Operation + Shown>(
 
 fn is_constant(op: any Operation) -> Bool {
   op.signature() == Signature { takes: 0, gives: 1, has_side_effects: false }
+}
+
+// A constant with such a name keeps its parentheses, or it would pass for a temporary or an input.
+fn looks_generated(name: Str) -> Bool {
+  number = name.strip_prefix("t") else name.strip_prefix("in") else return false
+  not number.is_empty() and number.bytes.all(byte => byte.is_digit())
 }
 
 // `add_list` takes at most this many steps: one to start each expression, and one to close it.

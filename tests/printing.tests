@@ -40,3 +40,8 @@ test "a constant that's called t0 or in0 isn't printed like a temporary or an in
   trees = to_trees(parse("read dup") + [:apply(variable)] + parse("sub rot"))
   expect "{trees}" == "t0 = read()\nreturn t0, sub(t0, {variable}()), in0"
 }
+
+test "a constant whose name only starts like theirs has no parentheses" {
+  name = each("t", "in", "t1a", "inf", "true", "T0")
+  expect "{Expression.call(Word { name, shape: Signature { takes: 0, gives: 1 } }, [])}" == name
+}
