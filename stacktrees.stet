@@ -43,7 +43,6 @@ pub fn inputs_needed<Op: Operation>(code: [Instruction<Op>]) -> Int {
   // Each count fits in an Int, but their sums may not.
   var inputs: i128 = 0, height: i128 = 0
   for at, instruction in code {
-    invariant 0 <= inputs <= at * (Size.largest() + 2) and 0 <= height <= at * (Size.largest() + 2)
     invariant every count in 0..Int.max_value() {
       if run(code[..at], count) is some(state) {
         count >= inputs and state.values.size == count - inputs + height

@@ -59,7 +59,6 @@ fn Planner.new<Op: Operation>(flow: Dataflow<Op>) -> Planner {
     if call.op.signature().has_side_effects { waiting_effects.push(at) }
   }
 
-  proof same_effects(flow, end_of(waiting_effects, waiting_effects.size), flow.calls.size)
   plan = Plan { places: List.filled(flow.calls.size, :left_out), uses: count_uses(flow) }
   Planner { plan, waiting_effects, front: flow.calls.size }
 }

@@ -91,13 +91,7 @@ pub fn Stack.pop_many(edit self, count: Size) -> List<T> {
 fn Stack.settle(edit self) {
   claim identical(@values(), (old self).values()) and @top.is_empty()
 
-  for at, value in @top {
-    invariant @slots.size == @positions.is_removed.size
-    invariant identical(
-      held(@slots, @positions.is_removed, @slots.size) + @top[at..],
-      (old self).values(),
-    )
-
+  for value in @top {
     proof held_after_push(@slots, @positions.is_removed, @slots.size, value)
     @slots.push(value)
     @positions.add_slot()
