@@ -52,6 +52,8 @@ pub fn Positions.slot_at(self, position: Size) -> Size {
   // The slot is one of the `width` from `first` on, and one item counts the first half of those.
   var first: Size = 0, first_position = 0
   while width > 1 {
+    // The width is a power of two, and `first` is a multiple of it.
+    invariant 1 <= width <= 1 << 57 and (width & (width - 1)) == 0 and (first & (width - 1)) == 0
     invariant first_position == first - removed_before(@is_removed, first) <= position
     invariant first + width > @counts.size
       or position < first + width - removed_before(@is_removed, first + width)
