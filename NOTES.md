@@ -8,9 +8,15 @@
   user has to declare it as having side effects, or it could be moved past a write, or left out.
 - **Which operations may the way back use?** Duplicates, swaps and drops reach only the top two
   values, which isn't enough for every tree. So `pick` and `roll` are instructions too, both ways.
-- **Should there be a limit on inputs?** The spec gives none, so there is none, and `to_trees` panics
-  on a `pick` or a `roll` so deep that the inputs don't fit in memory. `inputs_needed` lets a caller
-  refuse such code first. Nor is there a limit on how many values an operation gives.
+- **Should there be a limit on inputs?** The spec gives none, so there is none, and `to_trees`
+  panics on a `pick` or a `roll` so deep that the inputs don't fit in memory. `inputs_needed` lets a
+  caller refuse such code first. Nor is there a limit on how many values an operation gives, or on
+  the `input_count` of hand-built trees. A trillion of either runs out of memory, and
+  `inputs_needed` doesn't warn of the first. The alternative is a limit that the caller sets, which
+  would make `to_trees` a call that can fail.
+- **Does "a few" temporaries mean the fewest?** We take it to mean that no name could be replaced by
+  its expression. So `read key add tick` names both reads, and adds them after `tick()`. Naming just
+  their sum would take one name, but would need a search over where to put each statement.
 
 ## Rules that must always hold
 1. The trees compute what my code computed, whatever its inputs are.
@@ -22,6 +28,8 @@
 6. Trees that make no sense are refused, and never turned into code. All others are accepted, up to
    1,000 calls deep.
 7. The trees are never nested deeper than I asked for.
+8. A conversion's time keeps in step with the number of instructions and values, whatever the shape
+   of my code.
 
 ## Other rules
 - An input is never given a temporary, even if it's duplicated, since it has a name already.

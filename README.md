@@ -54,9 +54,12 @@ A value gets a name only if:
 - it would be nested more than 1,000 calls deep. `to_trees(code, max_nesting: 3)` lowers that.
 
 Each input takes memory, and one `pick(n)` asks for n + 1 of them. If you don't trust the code, look
-at `inputs_needed` first. Each result takes memory too, so if the code can choose an operation's
-counts, as in `unpack(n)`, limit those yourself. A million instructions go to trees and back in
-about a third of a second, even if they roll values up from deep in the stack.
+at `inputs_needed` first, and if you don't trust the trees, at their `input_count`. Each result
+takes memory too, so if the code can choose an operation's counts, as in `unpack(n)`, limit those
+yourself.
+
+A million instructions go to trees and back in about a third of a second, even if they roll values
+up from deep in the stack.
 
 ## Demo
 demo/main.stet is a small calculator language, whose numbers are operations too.
@@ -68,8 +71,8 @@ demo/main.stet is a small calculator language, whose numbers are operations too.
 These hold for any code, trees, signatures and inputs, whenever the call returns. meaning.stet
 defines what code and trees do, and the claims are in stacktrees.stet and proved.stet.
 - **Inputs.** Code runs on `inputs_needed` values or more, and runs out of values on any fewer. Its
-  trees expect that many. `inputs_needed` always ends and never panics. If the count is too large for
-  an Int, it returns the largest Int.
+  trees expect that many. `inputs_needed` always ends and never panics. If the count is too large
+  for an Int, it returns the largest Int.
 - **To trees.** The trees are well formed, and give the stack that the code leaves. They have the
   same side effects, each once, in the same order and with the same arguments. They're nested no
   deeper than `max_nesting`.
@@ -83,8 +86,8 @@ defines what code and trees do, and the claims are in stacktrees.stet and proved
   the inputs are left alone.
 
 Both conversions are also proved to end, and not to panic unless memory runs out, the call stack
-overflows, or a count of values passes 2^56. No rule is left to a check at run time. Printing ends and
-doesn't panic on any trees, however deep they are, unless memory runs out.
+overflows, or a count of values passes 2^56. No rule is left to a check at run time. Printing ends
+and doesn't panic on any trees, however deep they are, unless memory runs out.
 
 Where the proofs stop:
 - They take your signatures on trust, and assume that your `signature` and `text` methods return.
@@ -99,7 +102,8 @@ program of five instructions from a set of twelve. They check the rules above ag
 - Every name is used, names are numbered in order, an input gets none, and an unused operation
   without side effects is left out.
 - A refusal points to the first statement that's wrong.
+- A printed expression reads back as itself, if its operations' names are letters and digits.
 
-These are tested by example: what's printed, the reason that a refusal gives, the removal of needless
-shuffles, that 1,000 levels fit on the call stack, and programs of a million instructions. That time
-keeps in step with size is measured on about 150 repeated patterns.
+These are tested by example: the layout of printed trees, the reason that a refusal gives, the
+removal of needless shuffles, that 1,000 levels fit on the call stack, and programs of a million
+instructions. That time keeps in step with size is measured on about 150 repeated patterns.
