@@ -1,22 +1,9 @@
 # Notes
 
 ## Open questions about the spec
-- **Whose order counts as "out of order"?** We take it to be the order of side effects. An operation
-  without any may move, so `1 2 swap sub` is `sub(2, 1)` and needs no name. One whose results are
-  never used is left out.
-- **What about an operation that only reads state, or that can fail?** The spec has one flag, so the
-  user has to declare it as having side effects, or it could be moved past a write, or left out.
-- **Which operations may the way back use?** Duplicates, swaps and drops reach only the top two
-  values, which isn't enough for every tree. So `pick` and `roll` are instructions too, both ways.
-- **Should there be a limit on inputs?** The spec gives none, so there is none, and `to_trees`
-  panics on a `pick` or a `roll` so deep that the inputs don't fit in memory. `inputs_needed` lets a
-  caller refuse such code first. Nor is there a limit on how many values an operation gives, or on
-  the `input_count` of hand-built trees. A trillion of either runs out of memory, and
-  `inputs_needed` doesn't warn of the first. The alternative is a limit that the caller sets, which
-  would make `to_trees` a call that can fail.
-- **Does "a few" temporaries mean the fewest?** We take it to mean that no name could be replaced by
-  its expression. So `read key add tick` names both reads, and adds them after `tick()`. Naming just
-  their sum would take one name, but would need a search over where to put each statement.
+- **Should counting the inputs refuse a load before any store?** The ticket refuses such code on the
+  way to trees, and has the count work "as today", which is a call that can't fail. So
+  `machine_inputs_needed` counts that load as pushing one value, like any other.
 
 ## Rules that must always hold
 1. The trees compute what my code computed, whatever its inputs are.
@@ -26,12 +13,25 @@
 4. A duplicated result is computed once and named.
 5. The trees expect exactly as many inputs as my code reaches for.
 6. Trees that make no sense are refused, and never turned into code. All others are accepted, up to
-   1,000 calls deep.
+   1,000 calls deep, unless my machine has too few registers for them.
 7. The trees are never nested deeper than I asked for.
 8. A conversion's time keeps in step with the number of instructions and values, whatever the shape
-   of my code.
+   of my code. A huge register number, or a huge count of registers, costs no more than a small one.
+9. Code for my machine uses only the shuffles, depths and registers that I said it has, and never
+   loads a register before storing to it.
+10. To and from code with registers, the final stack is the same for any input, side effects run
+    exactly once and in order, and nothing is computed twice.
+11. Valid trees are never refused when I have enough registers. To find what's enough, count the
+    inputs and temporaries that already exist and will still be used, at the start and after each
+    statement, and take the largest count.
 
 ## Other rules
+- "Out of order" means the order of side effects. An operation without any may move, so
+  `1 2 swap sub` is `sub(2, 1)` and needs no name.
+- There's no limit on inputs, or on how many values an operation gives. A trillion of either runs
+  out of memory, and `inputs_needed` warns only of the first.
+- "A few" names needn't be the fewest. No name could be replaced by its expression, but
+  `read key add tick` names both reads, where naming their sum would do.
 - An input is never given a temporary, even if it's duplicated, since it has a name already.
 - A duplicated literal is named like any other result. A copy that's only dropped doesn't count as a
   use, and nor does one that only goes to an operation that's left out.
@@ -43,3 +43,16 @@
 - The code from `to_code` may need fewer inputs than the original: `swap swap` comes back empty.
 - A constant is printed without parentheses, unless it would look like a temporary or an input. So a
   variable that's called `t0` or `in0` is printed as `t0()` or `in0()`.
+- Trees that `to_code` refuses are refused for the same reason on every machine, before its
+  registers are counted.
+- A machine gets the code from `to_code` if it has every shuffle in it, as it's spelled there. So
+  allowing `pick` doesn't allow `dup`, and a `dup` isn't rewritten as `pick(0)`.
+- Otherwise the code has no shuffle but `drop`, and stores each input and temporary that's used,
+  once. With fewer registers than are enough, that's always refused, with the number that's enough.
+- Stores and loads vanish from trees as shuffles do, and never cause a name by themselves. A value
+  that's stored and never loaded counts as dropped, and what's left in a register is no result.
+- A store takes one value from the stack, which counts toward the inputs.
+- Code that loads a register before any store to it is refused at the first such load, even if the
+  value is never used. That's checked before any memory is taken for its inputs.
+- `Instruction` and `Problem` have no cases for registers, since a new case would stop a program's
+  `match` from building. Code with registers has a type and calls of its own.
