@@ -33,6 +33,13 @@ pub type Instruction<Op: Operation> =
   | pick(Size)  // Copies the value that has this many above it, so pick(0) is dup.
   | roll(Size)  // Moves that value to the top, so roll(1) is swap.
 
+// One step of code for a machine with registers. They hold nothing known at the start, operations
+// never touch them, and what's left in them is no result.
+pub type MachineInstruction<Op: Operation> =
+  | plain(Instruction<Op>)
+  | store(Size)  // Pops the top value into this register, and replaces what was there.
+  | load(Size)   // Pushes a copy of this register's value.
+
 // Returns how many values have to be on the stack before the code runs, or the largest Int if it's
 // more than that.
 pub fn inputs_needed<Op: Operation>(code: [Instruction<Op>]) -> Int {
@@ -40,28 +47,53 @@ pub fn inputs_needed<Op: Operation>(code: [Instruction<Op>]) -> Int {
   claim result >= 0
   claim every count in 0..Int.max_value() { (run(code, count) is not none) == (count >= result) }
 
-  // Each count fits in an Int, but their sums may not.
-  var inputs: i128 = 0, height: i128 = 0
+  var reach = Reach {}
   for at, instruction in code {
     invariant every count in 0..Int.max_value() {
       if run(code[..at], count) is some(state) {
-        count >= inputs and state.values.size == count - inputs + height
+        count >= reach.inputs and state.values.size == count - reach.inputs + reach.height
       } else {
-        count < inputs
+        count < reach.inputs
       }
     }
 
     (takes, gives) = stack_effect(instruction)
-    if height < takes {
-      inputs += takes - height
-      height = takes
-    }
-
-    height += gives - takes
+    reach.add(takes, gives)
   }
 
-  Int(min(inputs, Int.max_value()))
+  reach.input_count()
 }
+
+// The same, for code with registers. It doesn't check that a register is stored before it's loaded.
+pub fn machine_inputs_needed<Op: Operation>(code: [MachineInstruction<Op>]) -> Int {
+  var reach = Reach {}
+  for instruction in code {
+    (takes, gives) = match instruction {
+      :plain(plain) => stack_effect(plain)
+      :store(_) => (1, 0)
+      :load(_) => (0, 1)
+    }
+
+    reach.add(takes, gives)
+  }
+
+  reach.input_count()
+}
+
+// How many inputs some instructions reach for, and how many values they leave in their place. Each
+// instruction's counts fit in an Int, but their sums may not.
+type Reach { inputs: i128 = 0, height: i128 = 0 }
+
+inline fn Reach.add(edit self, takes: Int, gives: Int) {
+  if @height < takes {
+    @inputs += takes - @height
+    @height = takes
+  }
+
+  @height += gives - takes
+}
+
+inline fn Reach.input_count(self) -> Int { Int(min(@inputs, Int.max_value())) }
 
 // Returns how many values an instruction reaches, and how many it leaves in their place.
 fn stack_effect<Op: Operation>(instruction: Instruction<Op>) -> (Int, Int) {
@@ -158,6 +190,10 @@ pub type Problem =
 
 pub Instruction<Op: Operation + Shown> is Shown {
   fn text(self) -> Text { printing.instruction_text(self) }
+}
+
+pub MachineInstruction<Op: Operation + Shown> is Shown {
+  fn text(self) -> Text { printing.machine_instruction_text(self) }
 }
 
 pub Expression<Op: Operation + Shown> is Shown {

@@ -1,5 +1,7 @@
 // Writes instructions and trees as text.
-import ../stacktrees { Expression, Instruction, Operation, Signature, Statement, Trees }
+import ../stacktrees {
+  Expression, Instruction, MachineInstruction, Operation, Signature, Statement, Trees,
+}
 
 pub fn instruction_text<Op: Operation + Shown>(instruction: Instruction<Op>) -> Text {
   match instruction {
@@ -11,6 +13,16 @@ pub fn instruction_text<Op: Operation + Shown>(instruction: Instruction<Op>) -> 
     :rot => "rot"
     :pick(depth) => "pick({depth})"
     :roll(depth) => "roll({depth})"
+  }
+}
+
+pub fn machine_instruction_text<Op: Operation + Shown>(
+  instruction: MachineInstruction<Op>,
+) -> Text {
+  match instruction {
+    :plain(plain) => instruction_text(plain)
+    :store(register) => "store({register})"
+    :load(register) => "load({register})"
   }
 }
 

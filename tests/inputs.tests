@@ -1,6 +1,8 @@
-import stacktrees { Signature, inputs_needed }
-import ./machine { Underflow, run, sample_inputs }
-import ./words { Code, Sketch, Word, code_of, parse }
+import stacktrees { MachineInstruction, Signature, inputs_needed, machine_inputs_needed }
+import ./machine { Underflow, run, run_with_registers, sample_inputs }
+import ./words {
+  Code, MachineSketch, Sketch, Word, code_of, machine_code_of, parse, parse_with_registers,
+}
 
 fn inputs_of(source: Str) -> Int { inputs_needed(parse(source)) }
 
@@ -36,4 +38,34 @@ test "code whose counts add up to more than an Int holds still gets an answer" {
   expect inputs_needed(unpacking) == 0
   expect inputs_needed(unpacking + packing + parse("add")) == 2
   expect inputs_needed(packing) == Int.max_value()
+}
+
+fn machine_inputs_of(source: Str) -> Int { machine_inputs_needed(parse_with_registers(source)) }
+
+test machine_inputs_of {
+  ""                                       => 0
+  "store:0"                                => 1
+  "store:0 store:0"                        => 2
+  "1 store:0 load:0 add"                   => 1
+  "store:0 load:0 load:0 add"              => 1
+  "store:1000000000000 load:1000000000000" => 1
+  "load:0 add"                             => 1
+  "store:0 pick:1000000000000"             => 1_000_000_000_002
+}
+
+test "code with registers runs on the inputs that it's said to need, and not on fewer" (
+  sketches: List<MachineSketch>,
+) {
+  code = machine_code_of(sketches)
+  count = machine_inputs_needed(code)
+  expect run_with_registers(code, sample_inputs(count)) succeeds
+  if count > 0 {
+    expect run_with_registers(code, sample_inputs(count - 1)) fails Underflow {}
+  }
+}
+
+test "code with registers gets an answer too, when its counts add up to more than an Int holds" {
+  expect machine_inputs_needed(
+    many_calls(Size.largest(), 0).map(call => MachineInstruction.plain(call))
+  ) == Int.max_value()
 }

@@ -1,6 +1,6 @@
 // A plain stack machine, which says what code and trees should do. It calls nothing of the
 // package's.
-import stacktrees { Expression, Instruction, Trees }
+import stacktrees { Expression, Instruction, MachineInstruction, Trees }
 import ./words { Word }
 
 pub data Call { name: Text, arguments: List<u64> }
@@ -10,6 +10,8 @@ pub data Machine { stack: List<u64>, effects: List<Call> = [], computed: List<Ca
 
 pub data Underflow {}
 
+pub data EmptyRegister { register: Size, position: Size }
+
 pub data Malformed {}
 
 // Returns a stack of values that all differ.
@@ -17,25 +19,40 @@ pub fn sample_inputs(count: Int) -> List<u64> { List.filled_by(count, at => mix(
 
 pub fn run(code: [Instruction<Word>], inputs: [u64]) -> Machine {
   var machine = Machine { stack: copy inputs }
-  for instruction in code {
+  for instruction in code { machine.step(instruction) }
+  machine
+}
+
+pub fn run_with_registers(code: [MachineInstruction<Word>], inputs: [u64]) -> Machine {
+  var machine = Machine { stack: copy inputs }, registers = Map<Size, u64>()
+  for position, instruction in code {
     match instruction {
-      :apply(word) => {
-        var arguments = List<u64>()
-        for _ in 0..word.shape.takes { arguments.insert(0, machine.remove(0)) }
-        results = machine.call(word, arguments)
-        machine.stack.extend(results)
-      }
-      :drop => _ = machine.remove(0)
-      :dup => machine.pick(0)
-      :over => machine.pick(1)
-      :pick(depth) => machine.pick(depth)
-      :swap => machine.roll(1)
-      :rot => machine.roll(2)
-      :roll(depth) => machine.roll(depth)
+      :plain(plain) => machine.step(plain)
+      :store(register) => registers[register] = machine.remove(0)
+      :load(register) =>
+        machine.stack.push(registers.get(register) else fail EmptyRegister { register, position })
     }
   }
 
   machine
+}
+
+fn Machine.step(edit self, instruction: Instruction<Word>) {
+  match instruction {
+    :apply(word) => {
+      var arguments = List<u64>()
+      for _ in 0..word.shape.takes { arguments.insert(0, @remove(0)) }
+      results = @call(word, arguments)
+      @stack.extend(results)
+    }
+    :drop => _ = @remove(0)
+    :dup => @pick(0)
+    :over => @pick(1)
+    :pick(depth) => @pick(depth)
+    :swap => @roll(1)
+    :rot => @roll(2)
+    :roll(depth) => @roll(depth)
+  }
 }
 
 pub fn evaluate(trees: Trees<Word>, inputs: [u64]) -> Machine {

@@ -1,5 +1,5 @@
 import stacktrees { Expression, Signature, Statement, Trees, to_trees }
-import ./words { Word, call, parse, word }
+import ./words { Word, call, parse, parse_with_registers, word }
 
 test "a constant has no parentheses, and any other call does" {
   expect "{call("add", [call("3"), call("neg", [call("read")])])}" == "add(3, neg(read()))"
@@ -25,6 +25,11 @@ test "an instruction is shown by its name" {
       .map(instruction => "{instruction}")
       .join(" ")
     == "3 drop dup over swap rot pick(2) roll(3)"
+}
+
+test "a store or a load is shown with its register" {
+  expect "{parse_with_registers("read store:5 load:5 dup pick:2")}"
+    == "[read, store(5), load(5), dup, pick(2)]"
 }
 
 test "an expression that's far too deep for to_code can still be printed" {

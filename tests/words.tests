@@ -1,5 +1,5 @@
 // A small stack language for the tests.
-import stacktrees { Expression, Instruction, Operation, Signature }
+import stacktrees { Expression, Instruction, MachineInstruction, Operation, Signature }
 
 pub data Word { name: Text, shape: Signature }
 
@@ -12,6 +12,8 @@ pub Word is Shown {
 }
 
 pub type Code = List<Instruction<Word>>
+
+pub type MachineCode = List<MachineInstruction<Word>>
 
 pub fn word(name: Str) -> Word {
   shape = match name {
@@ -39,8 +41,8 @@ pub fn word(name: Str) -> Word {
 pub fn parse(source: Str) -> Code { source.words().map(token => instruction(token)) }
 
 fn instruction(token: Str) -> Instruction<Word> {
-  if token.strip_prefix("pick:") is some(digits) { return :pick(depth(digits)) }
-  if token.strip_prefix("roll:") is some(digits) { return :roll(depth(digits)) }
+  if token.strip_prefix("pick:") is some(digits) { return :pick(number(digits)) }
+  if token.strip_prefix("roll:") is some(digits) { return :roll(number(digits)) }
   match token {
     "drop" => :drop
     "dup" => :dup
@@ -51,7 +53,18 @@ fn instruction(token: Str) -> Instruction<Word> {
   }
 }
 
-fn depth(digits: Str) -> Size { Size(digits.to_int() else panic("a depth is a number")) }
+// Reads code such as "store:0 1 load:0 add". Without a number, load and store are operations.
+pub fn parse_with_registers(source: Str) -> MachineCode {
+  source.words().map(token => machine_instruction(token))
+}
+
+fn machine_instruction(token: Str) -> MachineInstruction<Word> {
+  if token.strip_prefix("store:") is some(digits) { return :store(number(digits)) }
+  if token.strip_prefix("load:") is some(digits) { return :load(number(digits)) }
+  :plain(instruction(token))
+}
+
+fn number(digits: Str) -> Size { Size(digits.to_int() else panic("a number follows a colon")) }
 
 // Generated code. Its numbers are small, so that instructions often work on the same values.
 pub type Few = Int where 0 <= it <= 3
@@ -75,20 +88,43 @@ pub type Sketch =
 // Names each operation after its position, so that a test can tell which one ran.
 pub fn code_of(sketches: [Sketch]) -> Code {
   var code = Code()
+  for at, sketch in sketches { code.push(sketched(at, sketch)) }
+  code
+}
+
+fn sketched(at: Int, sketch: Sketch) -> Instruction<Word> {
+  match sketch {
+    :apply(takes, gives, has_side_effects) => numbered(at, takes, gives, has_side_effects)
+    :leaf(has_side_effects) => numbered(at, 0, 1, has_side_effects)
+    :unary(has_side_effects) => numbered(at, 1, 1, has_side_effects)
+    :binary(has_side_effects) => numbered(at, 2, 1, has_side_effects)
+    :pick(n) => :pick(n)
+    :roll(n) => :roll(n)
+    :drop => :drop
+    :dup => :dup
+    :over => :over
+    :swap => :swap
+    :rot => :rot
+  }
+}
+
+// `reload` picks one of the stores so far, since few drawn programs would load only what's stored.
+pub type MachineSketch = plain(Sketch) | store(Few) | reload(Few)
+
+// Returns code that never loads a register before storing to it.
+pub fn machine_code_of(sketches: [MachineSketch]) -> MachineCode {
+  var code = MachineCode(), stored = List<Size>()
   for at, sketch in sketches {
-    code.push(match sketch {
-      :apply(takes, gives, has_side_effects) => numbered(at, takes, gives, has_side_effects)
-      :leaf(has_side_effects) => numbered(at, 0, 1, has_side_effects)
-      :unary(has_side_effects) => numbered(at, 1, 1, has_side_effects)
-      :binary(has_side_effects) => numbered(at, 2, 1, has_side_effects)
-      :pick(n) => :pick(n)
-      :roll(n) => :roll(n)
-      :drop => :drop
-      :dup => :dup
-      :over => :over
-      :swap => :swap
-      :rot => :rot
-    })
+    match sketch {
+      :plain(plain) => code.push(:plain(sketched(at, plain)))
+      :store(register) => {
+        code.push(:store(register))
+        stored.push(register)
+      }
+      :reload(age) => if not stored.is_empty() {
+        code.push(:load(stored[stored.size - 1 - age % stored.size]))
+      }
+    }
   }
 
   code
