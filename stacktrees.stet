@@ -159,6 +159,19 @@ pub fn to_trees<Op: Operation>(
   building.trees_of(flow, planning.plan_of(flow, max_nesting), proof_only(max_nesting))
 }
 
+// The same, for code with registers. Stores and loads vanish as shuffles do, so a value that's
+// stored and never loaded counts as dropped.
+pub fn machine_code_to_trees<Op: Operation>(
+  code: [MachineInstruction<Op>],
+  max_nesting: Nesting = deepest_nesting,
+) -> Trees<Op> fails LoadBeforeStore {
+  flow = dataflow.dataflow_of_machine_code(code)
+  building.trees_of(flow, planning.plan_of(flow, max_nesting), proof_only(max_nesting))
+}
+
+// The first load of a register that nothing has been stored to. `position` counts from 0.
+pub data LoadBeforeStore { register: Size, position: Size }
+
 // Returns stack code that does what the trees do. It keeps inputs and temporaries on the stack, so
 // it may use any of the shuffles.
 pub fn to_code<Op: Operation>(trees: Trees<Op>) -> List<Instruction<Op>> fails InvalidTrees {
@@ -206,6 +219,12 @@ pub Statement<Op: Operation + Shown> is Shown {
 
 pub Trees<Op: Operation + Shown> is Shown {
   fn text(self) -> Text { printing.trees_text(self) }
+}
+
+LoadBeforeStore is Shown {
+  fn text(self) -> Text {
+    "at position {@position}, register {@register} is loaded before anything is stored to it"
+  }
 }
 
 InvalidTrees is Shown {

@@ -1,7 +1,9 @@
-// Runs stack code symbolically. That removes the shuffles, and leaves the calls in their original
-// order, each knowing where its arguments come from.
+// Runs stack code symbolically. That removes the shuffles, stores and loads, and leaves the calls
+// in their original order, each knowing where its arguments come from.
 import ../meaning { State, Value, applied, called, picked, rolled, run, stepped, work_of_code }
-import ../stacktrees { Instruction, Operation, inputs_needed }
+import ../stacktrees {
+  Instruction, LoadBeforeStore, MachineInstruction, Operation, inputs_needed, machine_inputs_needed,
+}
 import ./sizes { to_size }
 import ./stack { Stack }
 
@@ -24,8 +26,7 @@ pub fn dataflow_of<Op: Operation>(code: [Instruction<Op>]) -> Dataflow<Op> {
   }
 
   input_count = to_size(inputs_needed(code))
-  stack = Stack.new(List.filled_by(input_count, number => Source.input(number)))
-  var runner = Runner<Op> { input_count, calls: [], stack }
+  var runner = Runner<Op>.new(input_count)
   for at, instruction in code {
     invariant identical(run(code[..at], input_count), some(runner.state()))
 
@@ -33,8 +34,46 @@ pub fn dataflow_of<Op: Operation>(code: [Instruction<Op>]) -> Dataflow<Op> {
     runner.step(instruction)
   }
 
-  sources = runner.stack.pop_many(runner.stack.size())
-  Dataflow { input_count, calls: take runner.calls, stack: sources }
+  runner.finish()
+}
+
+pub fn dataflow_of_machine_code<Op: Operation>(code: [MachineInstruction<Op>]) -> Dataflow<Op>
+    fails LoadBeforeStore {
+  // This comes first, so that bad code is refused even if its inputs wouldn't fit in memory.
+  check_loads(code)
+
+  var runner = Runner<Op>.new(to_size(machine_inputs_needed(code)))
+  var registers = Map<Size, Source>()
+  for instruction in code {
+    match instruction {
+      :plain(plain) => runner.step(plain)
+      :store(register) => registers[register] = runner.stack.remove(0)
+      :load(register) => runner.stack.push(registers[register])
+    }
+  }
+
+  runner.finish()
+}
+
+fn check_loads<Op: Operation>(code: [MachineInstruction<Op>]) fails LoadBeforeStore {
+  var stored = Set<Size>()
+  for position, instruction in code {
+    match instruction {
+      :plain(_) => {}
+      :store(register) => stored.add(register)
+      :load(register) => if not stored.has(register) { fail LoadBeforeStore { register, position } }
+    }
+  }
+}
+
+fn Runner.new(input_count: Size) -> Runner<Op> {
+  stack = Stack.new(List.filled_by(input_count, number => Source.input(number)))
+  Runner { input_count, calls: [], stack }
+}
+
+fn Runner.finish(take self) -> Dataflow<Op> {
+  sources = @stack.pop_many(@stack.size())
+  Dataflow { input_count: @input_count, calls: take @calls, stack: sources }
 }
 
 fn Runner.step(edit self, instruction: Instruction<Op>) {
