@@ -4,6 +4,7 @@
 pub module
 
 import ./meaning { evaluate, is_nested_within, run, times, work_of_code, work_of_trees }
+import ./steps/allocating
 import ./steps/building
 import ./steps/dataflow
 import ./steps/emitting
@@ -189,6 +190,54 @@ pub fn to_code<Op: Operation>(trees: Trees<Op>) -> List<Instruction<Op>> fails I
   tidying.tidy(emitting.code_of(flattening.flatten(trees)), proof_only(trees.input_count))
 }
 
+// What a machine can run, besides your operations and `drop`. A shuffle counts only as it's
+// spelled, so allowing `pick` doesn't allow `dup`.
+pub data Machine {
+  has_dup: Bool = false,
+  has_over: Bool = false,
+  has_swap: Bool = false,
+  has_rot: Bool = false,
+  deepest_pick: Size? = none,  // None if it has no `pick` at all.
+  deepest_roll: Size? = none,
+  register_count: Size = 0,  // Registers are numbered from 0.
+}
+
+// Returns code that does what the trees do, and that the machine can run. That's the code from
+// `to_code` if the machine has all of its shuffles. Otherwise it keeps inputs and temporaries in
+// registers.
+pub fn to_machine_code<Op: Operation>(
+  trees: Trees<Op>,
+  machine: Machine,
+) -> List<MachineInstruction<Op>> fails InvalidTrees | TooFewRegisters {
+  code = to_code(trees)
+  if code.all(instruction => machine.has(instruction)) {
+    return code.map(instruction => MachineInstruction.plain(instruction))
+  }
+
+  allocation = allocating.allocation_of(flattening.flatten(trees))
+  if allocation.register_count > machine.register_count {
+    fail TooFewRegisters { enough: allocation.register_count }
+  }
+
+  take allocation.code
+}
+
+fn Machine.has<Op: Operation>(self, instruction: Instruction<Op>) -> Bool {
+  match instruction {
+    :apply(_) | :drop => true
+    :dup => @has_dup
+    :over => @has_over
+    :swap => @has_swap
+    :rot => @has_rot
+    :pick(depth) => @deepest_pick is some(deepest) and depth <= deepest
+    :roll(depth) => @deepest_roll is some(deepest) and depth <= deepest
+  }
+}
+
+// Count the inputs and temporaries that exist and will still be used, at the start and after each
+// statement. `enough` is the largest of those counts, and any machine with that many gets code.
+pub data TooFewRegisters { enough: Size }
+
 // `statement` is the position of the first one that's wrong, or none if it's the results that are.
 pub data InvalidTrees { statement: Size?, problem: Problem }
 
@@ -224,6 +273,12 @@ pub Trees<Op: Operation + Shown> is Shown {
 LoadBeforeStore is Shown {
   fn text(self) -> Text {
     "at position {@position}, register {@register} is loaded before anything is stored to it"
+  }
+}
+
+TooFewRegisters is Shown {
+  fn text(self) -> Text {
+    "the machine has too few registers, and {@enough} would be enough"
   }
 }
 

@@ -17,7 +17,7 @@ pub type MachineCode = List<MachineInstruction<Word>>
 
 pub fn word(name: Str) -> Word {
   shape = match name {
-    "neg" => Signature { takes: 1, gives: 1 }
+    "neg" | "sqrt" => Signature { takes: 1, gives: 1 }
     "add" | "sub" | "mul" => Signature { takes: 2, gives: 1 }
     "clamp" => Signature { takes: 3, gives: 1 }
     "divmod" => Signature { takes: 2, gives: 2 }
