@@ -6,7 +6,7 @@ import ./words { Few, Word, call, word }
 
 // One move of an author, who keeps a list of unfinished expressions. Those that are left at the end
 // are the results.
-type Move =
+pub type Move =
   | input(Few)
   | temporary(Few)         // Counts back from the latest one.
   | nest(Few, Bool)        // Makes the last few expressions the arguments of a call.
@@ -17,7 +17,7 @@ type Move =
 // `names` has the temporaries in the order that they were defined.
 type Author { trees: Trees<Word>, names: List<Size> = [] }
 
-fn written(input_count: Few, moves: [Move]) -> Trees<Word> {
+pub fn written(input_count: Few, moves: [Move]) -> Trees<Word> {
   var author = Author { trees: Trees { input_count, statements: [], results: [] } }
   for move in moves { author.make(move) }
   author.trees
@@ -80,7 +80,7 @@ test "good trees are accepted, and their code does exactly what they do" (
 }
 
 // A careless edit, which may or may not leave the trees well formed.
-type Slip =
+pub type Slip =
   | lose_input
   | lose_statement(Few)
   | repeat_statement(Few)
@@ -89,7 +89,7 @@ type Slip =
   | lose_argument(Few)
   | use_as_argument(Few)
 
-fn slipped(take good: Trees<Word>, slip: Slip) -> Trees<Word> {
+pub fn slipped(take good: Trees<Word>, slip: Slip) -> Trees<Word> {
   var trees = good
   edit statements = trees.statements
   if statements.is_empty() { return trees }
@@ -124,7 +124,7 @@ test "edited trees are refused exactly when they make no sense, at the first fau
   expect run(to_code(trees), inputs) == expected
 }
 
-fn refusal_of(trees: Trees<Word>) -> InvalidTrees? {
+pub fn refusal_of(trees: Trees<Word>) -> InvalidTrees? {
   _ = to_code(trees) catch refusal { return refusal }
   none
 }
