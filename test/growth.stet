@@ -2,7 +2,7 @@
 // instructions, and is timed against a plain sum of the same length, so the machine's speed cancels
 // out.
 import random
-import stacktrees { Instruction, Operation, Signature }
+import stacktrees { Instruction, Machine, MachineInstruction, Operation, Signature }
 
 type Op = one | add | divmod | read | print
 
@@ -24,6 +24,10 @@ Op is Shown {
 
 type Code = List<Instruction<Op>>
 
+type MachineCode = List<MachineInstruction<Op>>
+
+const trillion = 1_000_000_000_000
+
 const length = 100_000
 
 // Healthy shapes take a few times as long as the sum, and quadratic ones up to 200 times.
@@ -43,7 +47,7 @@ const alphabet: Code = [
   :roll(length),
 ]
 
-// Makes every public call, and then reads the package's own code back.
+// Makes every call for code without registers, and then reads the package's own code back.
 fn time_of(pattern: Code) -> Duration {
   code = List.filled_by(length, at => pattern[at % pattern.size])
   start = Clock.monotonic()
@@ -53,10 +57,26 @@ fn time_of(pattern: Code) -> Duration {
   Clock.monotonic() - start
 }
 
+// The same, for code with registers, and a machine that has no shuffle but drop.
+fn machine_time_of(pattern: MachineCode) -> Duration {
+  var code: MachineCode = [:store(trillion)]
+  code.append(List.filled_by(length, at => pattern[at % pattern.size]))
+  start = Clock.monotonic()
+  trees = stacktrees.machine_code_to_trees(code)
+  again = stacktrees.machine_code_to_trees(stacktrees.to_machine_code(trees, Machine {
+    register_count: trillion,
+  }))
+
+  if "{again}".is_empty() { panic("trees always have a last line") }
+  Clock.monotonic() - start
+}
+
+fn check(pattern: Code) { check_time("{pattern}", () => time_of(pattern)) }
+
 // A busy machine can slow any one run, so a pattern has a few tries.
-fn check(pattern: Code) {
+fn check_time<E>(pattern: Str, time: fn() -> Duration fails E) {
   for _ in 0..3 {
-    if time_of(pattern) <= time_of([:apply(:one), :apply(:add)]) * most_slowdown { return }
+    if time() <= time_of([:apply(:one), :apply(:add)]) * most_slowdown { return }
   }
 
   Console.print("the pattern is {pattern}")
@@ -71,5 +91,12 @@ fn main() {
   var rng = random.new(1)
   for _ in 0..30 {
     check(List.filled_by(3 + rng.below(4), _ => alphabet[rng.below(alphabet.size)]))
+  }
+
+  var with_registers = alphabet.map(instruction => MachineInstruction.plain(instruction))
+  with_registers.extend([:store(trillion), :load(trillion), :store(trillion), :load(trillion)])
+  for _ in 0..50 {
+    pattern = List.filled_by(2 + rng.below(5), _ => with_registers[rng.below(with_registers.size)])
+    check_time("{pattern}", () => machine_time_of(pattern))
   }
 }

@@ -1,20 +1,23 @@
 // Converts programs of a million instructions to trees and back. Each has a shape that could make a
 // conversion overflow the stack, or take quadratic time.
-import stacktrees { Instruction, Operation, Signature }
+import stacktrees { Instruction, Machine, MachineInstruction, Operation, Signature }
 
-type Op = one | add | read
+type Op = one | add | mul | read | print
 
 Op is Operation {
   fn signature(self) -> Signature {
     match self {
       :one => Signature { takes: 0, gives: 1 }
-      :add => Signature { takes: 2, gives: 1 }
+      :add | :mul => Signature { takes: 2, gives: 1 }
       :read => Signature { takes: 0, gives: 1, has_side_effects: true }
+      :print => Signature { takes: 1, gives: 0, has_side_effects: true }
     }
   }
 }
 
 type Code = List<Instruction<Op>>
+
+type MachineCode = List<MachineInstruction<Op>>
 
 const million = 1_000_000
 
@@ -37,6 +40,55 @@ fn convert(title: Str, code: Code, expected_statements: Int) {
   if elapsed > time_limit { panic("it took too long") }
 }
 
+// Returns the code for a machine with no shuffle but drop, once that has opened as the same trees.
+fn convert_for_machine(title: Str, code: Code, register_count: Size) -> MachineCode {
+  start = Clock.monotonic()
+  trees = stacktrees.to_trees(code)
+  for_machine = stacktrees.to_machine_code(trees, Machine { register_count })
+  opened = stacktrees.machine_code_to_trees(for_machine)
+  elapsed = Clock.monotonic() - start
+  Console.print("{title}: {for_machine.size} instructions for a bare machine in {elapsed}")
+  if opened != trees { panic("it opens as other trees") }
+  if elapsed > time_limit { panic("it took too long") }
+  for_machine
+}
+
+fn print_squares_with_one_register() {
+  count = million / 4
+  code = repeated([:apply(:read), :dup, :apply(:mul), :apply(:print)], million)
+  if stacktrees.to_trees(code).statements.sum(statement => statement.targets.size) != count {
+    panic("it has the wrong number of temporaries")
+  }
+
+  square: MachineCode = [
+    :plain(:apply(:read)),
+    :store(0),
+    :load(0),
+    :load(0),
+    :plain(:apply(:mul)),
+    :plain(:apply(:print)),
+  ]
+
+  expected = List.filled_by(count * square.size, at => square[at % square.size])
+  if convert_for_machine("squares", code, 1) != expected { panic("it doesn't print each square") }
+}
+
+// These numbers differ only in their high bits, which a careless hash would ignore.
+fn open_huge_registers() {
+  count = million / 2
+  stores = List.filled_by(count, at => MachineInstruction<Op>.store(at << 36))
+  loads = List.filled_by(count, at => MachineInstruction<Op>.load(at << 36))
+  start = Clock.monotonic()
+  trees = stacktrees.machine_code_to_trees(stores + loads)
+  elapsed = Clock.monotonic() - start
+  Console.print("huge registers: {trees.input_count} inputs in {elapsed}")
+  if trees.results != List.filled_by(count, at => stacktrees.Expression<Op>.input(count - 1 - at)) {
+    panic("it doesn't reverse its inputs")
+  }
+
+  if elapsed > time_limit { panic("it took too long") }
+}
+
 fn main() {
   half = million / 2
   convert("nested to the left", repeated([:apply(:one), :apply(:add)], million), 499)
@@ -52,4 +104,9 @@ fn main() {
   // Every read but the last is named, and a sum that's 250,000 deep is split 249 times.
   reversed = repeated([:apply(:read)], half) + repeated([:swap, :apply(:add)], half)
   convert("effects in reverse", reversed, half - 1 + 249)
+
+  print_squares_with_one_register()
+  open_huge_registers()
+  _ = convert_for_machine("many registers", repeated([:apply(:read), :dup], million), half)
+  _ = convert_for_machine("a trillion to spare", [:roll(million)], million * million)
 }
