@@ -2,7 +2,9 @@
 //
 // A value is symbolic: it records exactly how it was made. So if two runs end in the same state
 // here, they do for any inputs, and whatever the operations really compute.
-import ./stacktrees { Expression, Instruction, Operation, Statement, Trees }
+import ./stacktrees {
+  Expression, Instruction, LoadBeforeStore, MachineInstruction, Operation, Statement, Trees,
+}
 
 // An output has its call, the number of side effects before that call if it has any itself, and its
 // position among the call's results.
@@ -85,6 +87,74 @@ pub spec fn rolled<Op: Operation>(state: State<Op>, depth: Int) -> State<Op>? {
   at = state.values.size - 1 - depth
   if not 0 <= at < state.values.size { return none }
   State { ..state, values: state.values.without(at) + [state.values[at]] }
+}
+
+// Code with registers, which start empty. Each function returns none if the stack is too short, or
+// if an empty register is loaded.
+
+pub spec data MachineState<Op: Operation> { stack: State<Op>, registers: SpecMap<Int, Value<Op>> }
+
+// What's left in the registers is no result.
+pub spec fn run_machine<Op: Operation>(
+  code: [MachineInstruction<Op>],
+  input_count: Int,
+) -> State<Op>? {
+  (try run_machine_on(code, inputs<Op>(input_count))).stack
+}
+
+pub spec fn run_machine_on<Op: Operation>(
+  code: [MachineInstruction<Op>],
+  stack: [Value<Op>],
+) -> MachineState<Op>? {
+  if code.size == 0 { return machine_with(stack) }
+  machine_stepped(try run_machine_on(code[..code.size - 1], stack), code[code.size - 1])
+}
+
+pub spec fn machine_with<Op: Operation>(stack: [Value<Op>]) -> MachineState<Op> {
+  MachineState<Op> {
+    stack: State<Op> { values: stack, effects: [] },
+    registers: SpecMap<Int, Value<Op>>(),
+  }
+}
+
+pub spec fn machine_stepped<Op: Operation>(
+  state: MachineState<Op>,
+  instruction: MachineInstruction<Op>,
+) -> MachineState<Op>? {
+  stack = state.stack
+  match instruction {
+    :plain(plain) => MachineState { ..state, stack: try stepped(stack, plain) }
+    :store(register) => MachineState {
+      stack: try dropped(stack),
+      registers: state.registers.with_entry(register, stack.values[stack.values.size - 1]),
+    }
+    :load(register) => MachineState {
+      ..state,
+      stack: State { ..stack, values: stack.values + [try state.registers.get(register)] },
+    }
+  }
+}
+
+// Every load in the code comes after a store to the same register.
+pub spec fn stores_before_loading<Op: Operation>(code: [MachineInstruction<Op>]) -> Bool {
+  every at, instruction in code {
+    if instruction is :load(register) { stores_to(code[..at], register) }
+  }
+}
+
+// The refusal names a load that has no such store, and all the loads before it have one.
+pub spec fn is_first_fault<Op: Operation>(
+  code: [MachineInstruction<Op>],
+  refusal: LoadBeforeStore,
+) -> Bool {
+  code.get(refusal.position) is some(:load(register))
+    and register == refusal.register
+    and not stores_to(code[..refusal.position], register)
+    and stores_before_loading(code[..refusal.position])
+}
+
+pub spec fn stores_to<Op: Operation>(code: [MachineInstruction<Op>], register: Int) -> Bool {
+  any instruction in code { instruction is :store(stored) and stored == register }
 }
 
 // Trees. Each function returns none if they use a name that isn't defined, define one twice, or
@@ -190,6 +260,12 @@ pub spec fn work_of_code<Op: Operation>(code: [Instruction<Op>]) -> [Op] {
   if code.size == 0 { return [] }
   before = work_of_code(code[..code.size - 1])
   if code[code.size - 1] is :apply(op) { before + [op] } else { before }
+}
+
+pub spec fn work_of_machine_code<Op: Operation>(code: [MachineInstruction<Op>]) -> [Op] {
+  if code.size == 0 { return [] }
+  before = work_of_machine_code(code[..code.size - 1])
+  if code[code.size - 1] is :plain(:apply(op)) { before + [op] } else { before }
 }
 
 pub spec fn work_of_trees<Op: Operation>(trees: Trees<Op>) -> [Op] {

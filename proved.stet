@@ -4,7 +4,8 @@ import ./meaning {
   State, Value, fits, inputs, is_nested_within, run, run_on, stepped, times, work_of_code,
 }
 import ./stacktrees {
-  Expression, Instruction, Nesting, Operation, Signature, Trees, deepest_nesting,
+  Expression, Instruction, MachineInstruction, Nesting, Operation, Signature, Trees,
+  deepest_nesting,
 }
 import ./steps/sizes
 
@@ -39,6 +40,23 @@ pub fn to_code(trees: Trees<AnyOp>) -> List<Instruction<AnyOp>> {
   claim terminates
 
   stacktrees.to_code(trees)
+}
+
+pub fn machine_inputs_needed(code: [MachineInstruction<AnyOp>]) -> Int {
+  claim never panics
+  claim terminates
+
+  stacktrees.machine_inputs_needed(code)
+}
+
+pub fn machine_code_to_trees(
+  code: [MachineInstruction<AnyOp>],
+  max_nesting: Nesting,
+) -> Trees<AnyOp> {
+  claim never panics except [sizes.too_many_values, "deep recursion"]
+  claim terminates
+
+  stacktrees.machine_code_to_trees(code, max_nesting)
 }
 
 pub fn printed(trees: Trees<AnyOp>) -> Text {

@@ -3,7 +3,10 @@
 
 pub module
 
-import ./meaning { evaluate, is_nested_within, run, times, work_of_code, work_of_trees }
+import ./meaning {
+  evaluate, is_first_fault, is_nested_within, run, run_machine, run_machine_on,
+  stores_before_loading, stores_to, times, work_of_code, work_of_machine_code, work_of_trees,
+}
 import ./steps/allocating
 import ./steps/building
 import ./steps/dataflow
@@ -50,6 +53,7 @@ pub fn inputs_needed<Op: Operation>(code: [Instruction<Op>]) -> Int {
 
   var reach = Reach {}
   for at, instruction in code {
+    invariant 0 <= reach.inputs <= at * (1 << 57) and 0 <= reach.height <= at * (1 << 58)
     invariant every count in 0..Int.max_value() {
       if run(code[..at], count) is some(state) {
         count >= reach.inputs and state.values.size == count - reach.inputs + reach.height
@@ -67,8 +71,29 @@ pub fn inputs_needed<Op: Operation>(code: [Instruction<Op>]) -> Int {
 
 // The same, for code with registers. It doesn't check that a register is stored before it's loaded.
 pub fn machine_inputs_needed<Op: Operation>(code: [MachineInstruction<Op>]) -> Int {
+  claim result >= 0
+  claim if stores_before_loading(code) {
+    every count in 0..Int.max_value() {
+      (run_machine(code, count) is not none) == (count >= result)
+    }
+  }
+
   var reach = Reach {}
-  for instruction in code {
+  for at, instruction in code {
+    invariant if stores_before_loading(code) {
+      every count in 0..Int.max_value() {
+        if run_machine_on(code[..at], meaning.inputs<Op>(count)) is some(state) {
+          count >= reach.inputs
+            and state.stack.values.size == count - reach.inputs + reach.height
+            and every register: Size {
+              state.registers.has(register) == stores_to(code[..at], register)
+            }
+        } else {
+          count < reach.inputs
+        }
+      }
+    }
+
     (takes, gives) = match instruction {
       :plain(plain) => stack_effect(plain)
       :store(_) => (1, 0)
@@ -166,6 +191,30 @@ pub fn machine_code_to_trees<Op: Operation>(
   code: [MachineInstruction<Op>],
   max_nesting: Nesting = deepest_nesting,
 ) -> Trees<Op> fails LoadBeforeStore {
+  // It refuses just the code that loads a register too soon, and points to the first such load.
+  claim succeeds == stores_before_loading(code)
+  claim if fails LoadBeforeStore(refusal) { is_first_fault(code, refusal) }
+
+  // The rest is as for `to_trees`.
+  claim if succeeds {
+    evaluate(result) is not none
+      and identical(evaluate(result), run_machine(code, result.input_count))
+  }
+
+  claim if succeeds {
+    every op: Op {
+      times(work_of_trees(result), op) <= times(work_of_machine_code(code), op)
+    }
+  }
+
+  claim if succeeds {
+    every count: Size {
+      (run_machine(code, count) is not none) == (count >= result.input_count)
+    }
+  }
+
+  claim if succeeds { is_nested_within(result, max_nesting) }
+
   flow = dataflow.dataflow_of_machine_code(code)
   building.trees_of(flow, planning.plan_of(flow, max_nesting), proof_only(max_nesting))
 }

@@ -1,6 +1,10 @@
 // Runs stack code symbolically. That removes the shuffles, stores and loads, and leaves the calls
 // in their original order, each knowing where its arguments come from.
-import ../meaning { State, Value, applied, called, picked, rolled, run, stepped, work_of_code }
+import ../meaning {
+  MachineState, State, Value, applied, called, is_first_fault, machine_stepped, picked, rolled, run,
+  run_machine, run_machine_on, stepped, stores_before_loading, stores_to, work_of_code,
+  work_of_machine_code,
+}
 import ../stacktrees {
   Instruction, LoadBeforeStore, MachineInstruction, Operation, inputs_needed, machine_inputs_needed,
 }
@@ -39,25 +43,50 @@ pub fn dataflow_of<Op: Operation>(code: [Instruction<Op>]) -> Dataflow<Op> {
 
 pub fn dataflow_of_machine_code<Op: Operation>(code: [MachineInstruction<Op>]) -> Dataflow<Op>
     fails LoadBeforeStore {
+  claim succeeds == stores_before_loading(code)
+  claim if fails LoadBeforeStore(refusal) { is_first_fault(code, refusal) }
+  claim if succeeds {
+    result.is_sound() and identical(run_machine(code, result.input_count), some(result.state()))
+  }
+
+  claim if succeeds { identical(result.work(), work_of_machine_code(code)) }
+  claim if succeeds {
+    every count: Size {
+      (run_machine(code, count) is not none) == (count >= result.input_count)
+    }
+  }
+
   // This comes first, so that bad code is refused even if its inputs wouldn't fit in memory.
   check_loads(code)
 
-  var runner = Runner<Op>.new(to_size(machine_inputs_needed(code)))
+  input_count = to_size(machine_inputs_needed(code))
+  var runner = Runner<Op>.new(input_count)
   var registers = Map<Size, Source>()
-  for instruction in code {
-    match instruction {
-      :plain(plain) => runner.step(plain)
-      :store(register) => registers[register] = runner.stack.remove(0)
-      :load(register) => runner.stack.push(registers[register])
-    }
+  spec stack = meaning.inputs<Op>(input_count)
+  for at, instruction in code {
+    invariant runner.is_sound() and runner.input_count == input_count
+    invariant run_machine_on(code[..at], stack) is some(state) and runner.reaches(registers, state)
+    invariant identical(runner.work(), work_of_machine_code(code[..at]))
+
+    proof first_machine_instructions_run(code, stack, at + 1)
+    spec state = run_machine_on(code[..at], stack) else meaning.machine_with(stack)
+    runner.machine_step(edit registers, instruction, proof_only(state))
   }
 
   runner.finish()
 }
 
 fn check_loads<Op: Operation>(code: [MachineInstruction<Op>]) fails LoadBeforeStore {
+  claim succeeds == stores_before_loading(code)
+  claim if fails LoadBeforeStore(refusal) { is_first_fault(code, refusal) }
+
   var stored = Set<Size>()
   for position, instruction in code {
+    invariant stores_before_loading(code[..position])
+    invariant every register: Size {
+      stored.has(register) == stores_to(code[..position], register)
+    }
+
     match instruction {
       :plain(_) => {}
       :store(register) => stored.add(register)
@@ -76,11 +105,35 @@ fn Runner.finish(take self) -> Dataflow<Op> {
   Dataflow { input_count: @input_count, calls: take @calls, stack: sources }
 }
 
+// `state` is where the code has got to.
+fn Runner.machine_step(
+  edit self,
+  edit registers: Map<Size, Source>,
+  instruction: MachineInstruction<Op>,
+  state: ProofOnly<MachineState<Op>>,
+) {
+  proved require @is_sound() and @reaches(registers, state)
+  proved require machine_stepped(state, instruction) is not none
+  claim @is_sound() and @input_count == old @input_count
+  claim machine_stepped(state, instruction) is some(next) and @reaches(registers, next)
+  claim identical(
+    @work(),
+    (old self).work() + if instruction is :plain(:apply(op)) { [op] } else { [] },
+  )
+
+  match instruction {
+    :plain(plain) => @step(plain)
+    :store(register) => registers[register] = @stack.remove(0)
+    :load(register) => @stack.push(registers[register])
+  }
+}
+
 fn Runner.step(edit self, instruction: Instruction<Op>) {
   proved require @is_sound() and stepped(@state(), instruction) is not none
   claim @is_sound() and @input_count == old @input_count
   claim identical(stepped((old self).state(), instruction), some(@state()))
   claim identical(@work(), (old self).work() + if instruction is :apply(op) { [op] } else { [] })
+  claim @keeps_calls(old self)
 
   match instruction {
     :apply(op) => @apply(op)
@@ -98,7 +151,7 @@ fn Runner.apply(edit self, op: Op) {
   proved require @is_sound() and op.signature().takes <= @stack.values().size
   claim @is_sound() and @input_count == old @input_count
   claim identical(applied((old self).state(), op), some(@state()))
-  claim identical(@work(), (old self).work() + [op])
+  claim identical(@work(), (old self).work() + [op]) and @keeps_calls(old self)
 
   spec start = self
   spec first = @stack.values().size - op.signature().takes
@@ -153,6 +206,23 @@ spec fn Runner.state(self) -> State<Op> { state_of(@calls, @stack.values()) }
 spec fn Runner.work(self) -> [Op] { @calls.map(call => call.op) }
 
 spec fn Runner.is_sound(self) -> Bool { are_sound(@calls, @stack.values(), @input_count) }
+
+// Later steps only add calls, so a source in a register keeps its value.
+spec fn Runner.keeps_calls(self, before: Runner<Op>) -> Bool {
+  before.calls.size <= @calls.size and identical(@calls[..before.calls.size], before.calls)
+}
+
+// The stack is the state's, and each register has the source of the value that it has there.
+spec fn Runner.reaches(self, registers: Map<Size, Source>, state: MachineState<Op>) -> Bool {
+  identical(@state(), state.stack) and every register: Size {
+    if registers.get(register) is some(source) {
+      is_made_before(@calls, source, @calls.size, @input_count)
+        and identical(state.registers.get(register), some(value_of(@calls, source)))
+    } else {
+      not state.registers.has(register)
+    }
+  }
+}
 
 pub spec fn state_of<Op: Operation>(calls: [Call<Op>], stack: [Source]) -> State<Op> {
   State { values: values_of(calls, stack), effects: effects_before(calls, calls.size) }
@@ -216,5 +286,21 @@ proof fn first_instructions_run<Op: Operation>(
 
   if count < code.size {
     first_instructions_run(code[..code.size - 1], input_count, count)
+  }
+}
+
+proof fn first_machine_instructions_run<Op: Operation>(
+  code: [MachineInstruction<Op>],
+  stack: [Value<Op>],
+  count: Int,
+) {
+  require 0 <= count <= code.size
+  decreases code.size
+  claim if run_machine_on(code, stack) is not none {
+    run_machine_on(code[..count], stack) is not none
+  }
+
+  if count < code.size {
+    first_machine_instructions_run(code[..code.size - 1], stack, count)
   }
 }
