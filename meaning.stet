@@ -3,7 +3,8 @@
 // A value is symbolic: it records exactly how it was made. So if two runs end in the same state
 // here, they do for any inputs, and whatever the operations really compute.
 import ./stacktrees {
-  Expression, Instruction, LoadBeforeStore, MachineInstruction, Operation, Statement, Trees,
+  Expression, Instruction, LoadBeforeStore, Machine, MachineInstruction, Operation, Statement,
+  Trees,
 }
 
 // An output has its call, the number of side effects before that call if it has any itself, and its
@@ -157,6 +158,27 @@ pub spec fn stores_to<Op: Operation>(code: [MachineInstruction<Op>], register: I
   any instruction in code { instruction is :store(stored) and stored == register }
 }
 
+// The code uses only the shuffles, depths and registers that the machine has.
+pub spec fn can_run<Op: Operation>(machine: Machine, code: [MachineInstruction<Op>]) -> Bool {
+  every instruction in code {
+    match instruction {
+      :store(register) | :load(register) => register < machine.register_count
+      :plain(:apply(_) | :drop) => true
+      :plain(:dup) => machine.has_dup
+      :plain(:over) => machine.has_over
+      :plain(:swap) => machine.has_swap
+      :plain(:rot) => machine.has_rot
+      :plain(:pick(depth)) => machine.deepest_pick is some(deepest) and depth <= deepest
+      :plain(:roll(depth)) => machine.deepest_roll is some(deepest) and depth <= deepest
+    }
+  }
+}
+
+// The same instructions, as code for a machine.
+pub spec fn as_machine_code<Op: Operation>(code: [Instruction<Op>]) -> [MachineInstruction<Op>] {
+  code.map(instruction => MachineInstruction.plain(instruction))
+}
+
 // Trees. Each function returns none if they use a name that isn't defined, define one twice, or
 // have the wrong number of arguments or values somewhere.
 
@@ -291,4 +313,29 @@ pub spec fn work_of_each<Op: Operation>(expressions: [Expression<Op>]) -> [Op] {
 // How many of the calls are of this operation.
 pub spec fn times<Op: Operation>(work: [Op], op: Op) -> Int {
   work.count(each => identical(each, op))
+}
+
+// Code that runs has stored to each register that it loads.
+pub proof fn running_code_stores_first<Op: Operation>(
+  code: [MachineInstruction<Op>],
+  stack: [Value<Op>],
+) {
+  decreases code.size
+  claim if run_machine_on(code, stack) is some(state) {
+    stores_before_loading(code)
+      and every register: Size { state.registers.has(register) == stores_to(code, register) }
+  }
+
+  if code.size > 0 { running_code_stores_first(code[..code.size - 1], stack) }
+}
+
+// Code without registers does the same on a machine that has them.
+pub proof fn plain_code_means_the_same<Op: Operation>(code: [Instruction<Op>], input_count: Int) {
+  decreases code.size
+  claim identical(run_machine(as_machine_code(code), input_count), run(code, input_count))
+  claim identical(work_of_machine_code(as_machine_code(code)), work_of_code(code))
+
+  if code.size > 0 {
+    plain_code_means_the_same(code[..code.size - 1], input_count)
+  }
 }

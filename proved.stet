@@ -4,7 +4,7 @@ import ./meaning {
   State, Value, fits, inputs, is_nested_within, run, run_on, stepped, times, work_of_code,
 }
 import ./stacktrees {
-  Expression, Instruction, MachineInstruction, Nesting, Operation, Signature, Trees,
+  Expression, Instruction, Machine, MachineInstruction, Nesting, Operation, Signature, Trees,
   deepest_nesting,
 }
 import ./steps/sizes
@@ -57,6 +57,13 @@ pub fn machine_code_to_trees(
   claim terminates
 
   stacktrees.machine_code_to_trees(code, max_nesting)
+}
+
+pub fn to_machine_code(trees: Trees<AnyOp>, machine: Machine) -> List<MachineInstruction<AnyOp>> {
+  claim never panics except [sizes.too_many_values, "deep recursion"]
+  claim terminates
+
+  stacktrees.to_machine_code(trees, machine)
 }
 
 pub fn printed(trees: Trees<AnyOp>) -> Text {

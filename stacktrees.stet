@@ -4,7 +4,7 @@
 pub module
 
 import ./meaning {
-  evaluate, is_first_fault, is_nested_within, run, run_machine, run_machine_on,
+  can_run, evaluate, is_first_fault, is_nested_within, run, run_machine, run_machine_on,
   stores_before_loading, stores_to, times, work_of_code, work_of_machine_code, work_of_trees,
 }
 import ./steps/allocating
@@ -258,8 +258,27 @@ pub fn to_machine_code<Op: Operation>(
   trees: Trees<Op>,
   machine: Machine,
 ) -> List<MachineInstruction<Op>> fails InvalidTrees | TooFewRegisters {
+  // It refuses as invalid just the trees that `to_code` refuses, whatever the machine.
+  claim (fails InvalidTrees(_))
+    == not (evaluate(trees) is not none and is_nested_within(trees, deepest_nesting))
+
+  // The machine can run the code, which never loads a register before storing to it.
+  claim if succeeds { can_run(machine, result) and stores_before_loading(result) }
+
+  // The code leaves the same stack as the trees, after the same side effects.
+  claim if succeeds {
+    evaluate(trees) is not none
+      and identical(run_machine(result, trees.input_count), evaluate(trees))
+  }
+
+  // It calls just the operations that the trees call, in their order, so it computes nothing twice.
+  claim if succeeds {
+    identical(work_of_machine_code(result), work_of_trees(trees))
+  }
+
   code = to_code(trees)
   if code.all(instruction => machine.has(instruction)) {
+    proof meaning.plain_code_means_the_same(code, trees.input_count)
     return code.map(instruction => MachineInstruction.plain(instruction))
   }
 
@@ -268,6 +287,7 @@ pub fn to_machine_code<Op: Operation>(
     fail TooFewRegisters { enough: allocation.register_count }
   }
 
+  proof meaning.running_code_stores_first(allocation.code, meaning.inputs<Op>(trees.input_count))
   take allocation.code
 }
 

@@ -1,7 +1,10 @@
 // Turns flattened trees into code that keeps its slots in registers, and has no shuffle but drop. A
 // slot has a register from its store until its last load, so one that's never loaded gets none.
+import ../meaning { State, Value, inputs, run_machine, run_machine_on, work_of_machine_code }
 import ../stacktrees { MachineInstruction, Operation }
-import ./flattening { Flat }
+import ./emitting { a_start_runs }
+import ./flattening { Flat, Frame, Step, after_step, loads_of, run_steps, work_of_steps }
+import ./needs { most_waiting, waiting_count }
 import ./sizes { to_size }
 
 // The code uses the registers below `register_count`.
@@ -10,65 +13,211 @@ pub data Allocation<Op: Operation> { code: List<MachineInstruction<Op>>, registe
 type Allocator<Op: Operation> {
   code: List<MachineInstruction<Op>> = [],
   loads_left: List<Size>,
-  registers: List<Size?>,    // The register that each slot has now.
-  free: List<Size> = [],     // Those that have been used, and that no slot has now.
-  register_count: Size = 0,  // How many have been used.
-  stored_count: Size = 0,    // How many slots have been given their values.
+  registers: Registers,
+  stored_count: Size = 0,  // How many slots have been given their values.
   operand_count: Size,
+  input_count: ProofOnly<Size>,
 }
 
-pub fn allocation_of<Op: Operation>(flat: Flat<Op>) -> Allocation<Op> {
-  var allocator = Allocator<Op> {
-    loads_left: flat.loads,
-    registers: List.filled(flat.loads.size, none),
-    operand_count: flat.input_count,
+// The first `count` registers have been used. Each of them now belongs to one slot, or is free.
+type Registers { of_slot: List<Size?>, free: List<Size> = [], count: Size = 0 }
+  claim @free.size + @of_slot.count(register => register is not none) == @count
+  claim every at, register in @free {
+    register < @count and every other in 0..at { @free[other] != register }
   }
-
-  for step in flat.steps {
-    match step {
-      :load(slot) => allocator.load(slot)
-      :apply(op) => allocator.apply(op)
-      :store => allocator.store()
+  claim every slot, held in @of_slot {
+    if held is some(register) {
+      register < @count
+        and not @free.has(register)
+        and every other in 0..slot { @of_slot[other] != held }
     }
   }
 
-  Allocation { code: take allocator.code, register_count: allocator.register_count }
+pub fn allocation_of<Op: Operation>(flat: Flat<Op>) -> Allocation<Op> {
+  proved require flat.is_sound()
+  claim identical(run_machine(result.code, flat.input_count), some(flat.frame().operands))
+  claim identical(work_of_machine_code(result.code), work_of_steps(flat.steps))
+  claim is_bare(result.code, result.register_count)
+  claim result.register_count == most_waiting(flat.steps, flat.input_count, flat.totals())
+
+  var allocator = Allocator<Op> {
+    loads_left: flat.loads,
+    registers: Registers { of_slot: List.filled(flat.loads.size, none) },
+    operand_count: flat.input_count,
+    input_count: proof_only(flat.input_count),
+  }
+
+  for at, step in flat.steps {
+    invariant allocator.input_count == flat.input_count
+      and allocator.loads_left.size == flat.loads.size
+    invariant run_steps(flat.steps[..at], flat.input_count) is some(frame)
+      and allocator.reaches(frame)
+      and allocator.holds_only_needed()
+    invariant every slot, count in allocator.loads_left {
+      count == flat.loads[slot] - loads_of(flat.steps[..at], slot)
+    }
+
+    invariant identical(work_of_machine_code(allocator.code), work_of_steps(flat.steps[..at]))
+    invariant allocator.registers.count
+      == most_waiting(flat.steps[..at], flat.input_count, flat.totals())
+
+    proof a_start_runs(flat.steps, flat.input_count, at + 1)
+    spec frame = run_steps(flat.steps[..at], flat.input_count) else flat.frame()
+    match step {
+      :load(slot) => allocator.load(slot, proof_only(frame))
+      :apply(op) => allocator.apply(op, proof_only(frame))
+      :store => {
+        allocator.store(proof_only(frame))
+        proof held_are_waiting(
+          allocator.registers.of_slot,
+          flat.steps[..at + 1],
+          flat.totals(),
+          allocator.stored_count,
+        )
+      }
+    }
+  }
+
+  Allocation { code: take allocator.code, register_count: allocator.registers.count }
 }
 
-fn Allocator.load(edit self, slot: Size) {
-  register = @registers[slot] else panic("a slot that's still needed has no register")
-  @code.push(:load(register))
+// In each of these methods, `frame` is where the steps so far have got to.
+fn Allocator.load(edit self, slot: Size, frame: ProofOnly<Frame<Op>>) {
+  proved require @reaches(frame) and @holds_only_needed()
+  proved require slot < frame.slots.size and @loads_left[slot] > 0
+  claim after_step(frame, :load(slot)) is some(next) and @reaches(next) and @holds_only_needed()
+  claim @loads_left == (old @loads_left).with_item_at(slot, (old @loads_left)[slot] - 1)
+  claim @registers.count == old @registers.count
+  claim identical(work_of_machine_code(@code), work_of_machine_code(old @code))
+
+  @code.push(:load(@registers.get(slot)))
   @operand_count = to_size(@operand_count + 1)
   @loads_left[slot] -= 1
-  if @loads_left[slot] == 0 {
-    @registers[slot] = none
-    @free.push(register)
-  }
+  if @loads_left[slot] == 0 { @registers.release(slot) }
 }
 
-fn Allocator.apply(edit self, op: Op) {
+fn Allocator.apply(edit self, op: Op, frame: ProofOnly<Frame<Op>>) {
+  proved require @reaches(frame) and op.signature().takes <= @operand_count
+  claim after_step(frame, :apply(op)) is some(next) and @reaches(next)
+  claim identical(work_of_machine_code(@code), work_of_machine_code(old @code) + [op])
+
   @code.push(:plain(:apply(op)))
   @operand_count = to_size(@operand_count - op.signature().takes + op.signature().gives)
 }
 
 // The last operand is on top, so the new slots are filled from last to first.
-fn Allocator.store(edit self) {
+fn Allocator.store(edit self, frame: ProofOnly<Frame<Op>>) {
+  proved require @reaches(frame) and @holds_only_needed()
+  proved require @stored_count + @operand_count <= @loads_left.size
+  spec next = after_step(frame, :store) else frame
+  claim @reaches(next) and @holds_only_needed()
+  claim @registers.count == max(old @registers.count, @registers.held_count())
+  claim identical(work_of_machine_code(@code), work_of_machine_code(old @code))
+
   first = @stored_count
   @stored_count += @operand_count
   @operand_count = 0
   for slot in reverse first..@stored_count {
-    if @loads_left[slot] == 0 {
-      @code.push(:plain(:drop))
-    } else {
-      register = @take_register()
-      @registers[slot] = register
-      @code.push(:store(register))
+    invariant @leaves(next.slots, State {
+      ..frame.operands,
+      values: frame.operands.values[..slot - first],
+    })
+
+    invariant @registers.count == max(old @registers.count, @registers.held_count())
+    invariant identical(work_of_machine_code(@code), work_of_machine_code(old @code))
+    invariant every other, register in @registers.of_slot {
+      (register is not none)
+        == ((other < first or slot <= other < @stored_count) and @loads_left[other] > 0)
+    }
+
+    @code.push(if @loads_left[slot] == 0 { :plain(:drop) } else { :store(@registers.assign(slot)) })
+  }
+}
+
+fn Registers.get(self, slot: Size) -> Size {
+  @of_slot[slot] else panic("a slot that's still needed has no register")
+}
+
+// Gives the slot a free register, or a new one if there's none.
+fn Registers.assign(edit self, slot: Size) -> Size {
+  proved require slot < @of_slot.size and @of_slot[slot] is none
+  claim @of_slot == (old @of_slot).with_item_at(slot, some(result))
+  claim result < @count and not (old @of_slot).has(some(result))
+  claim @held_count() == (old self).held_count() + 1 and @count == max(old @count, @held_count())
+
+  register = @free.pop() else {
+    @count = to_size(@count + 1)
+    @count - 1
+  }
+
+  @of_slot[slot] = register
+  register
+}
+
+fn Registers.release(edit self, slot: Size) {
+  proved require slot < @of_slot.size and @of_slot[slot] is not none
+  claim @of_slot == (old @of_slot).with_item_at(slot, none) and @count == old @count
+
+  @free.push(@get(slot))
+  @of_slot[slot] = none
+}
+
+// The claims are written in terms of these definitions.
+
+// The code has no shuffle but drop, and only the registers below this count.
+pub spec fn is_bare<Op: Operation>(code: [MachineInstruction<Op>], register_count: Int) -> Bool {
+  every instruction in code {
+    match instruction {
+      :plain(plain) => plain is :apply(_) | :drop
+      :store(register) | :load(register) => register < register_count
     }
   }
 }
 
-fn Allocator.take_register(edit self) -> Size {
-  if @free.pop() is some(register) { return register }
-  @register_count = to_size(@register_count + 1)
-  @register_count - 1
+spec fn Registers.held_count(self) -> Int { @of_slot.count(register => register is not none) }
+
+spec fn Allocator.reaches(self, frame: Frame<Op>) -> Bool {
+  @stored_count == frame.slots.size
+    and @operand_count == frame.operands.values.size
+    and @leaves(frame.slots, frame.operands)
+}
+
+// The code leaves this stack, and each slot that has a register has its value there.
+spec fn Allocator.leaves(self, slots: [Value<Op>], stack: State<Op>) -> Bool {
+  slots.size <= @registers.of_slot.size == @loads_left.size
+    and is_bare(@code, @registers.count)
+    and run_machine_on(@code, inputs<Op>(@input_count)) is some(state)
+    and identical(state.stack, stack)
+    and every slot, held in @registers.of_slot {
+      if held is some(register) {
+        slot < slots.size and identical(state.registers.get(register), some(slots[slot]))
+      }
+    }
+}
+
+// A slot has a register exactly when it's been stored and will be loaded again.
+spec fn Allocator.holds_only_needed(self) -> Bool {
+  @registers.of_slot.size == @loads_left.size and every slot, register in @registers.of_slot {
+    (register is not none) == (slot < @stored_count and @loads_left[slot] > 0)
+  }
+}
+
+proof fn held_are_waiting<Op: Operation>(
+  of_slot: [Size?],
+  steps: [Step<Op>],
+  totals: [Int],
+  end: Int,
+) {
+  require 0 <= end, of_slot.size <= totals.size
+  require every slot, register in of_slot {
+    (register is not none) == (slot < end and loads_of(steps, slot) < totals[slot])
+  }
+
+  decreases of_slot.size
+  claim of_slot.count(register => register is not none)
+    == waiting_count(steps, totals, min(end, of_slot.size))
+
+  if of_slot.size > 0 {
+    held_are_waiting(of_slot[..of_slot.size - 1], steps, totals, end)
+  }
 }

@@ -150,7 +150,11 @@ spec fn Emitter.holds_only_needed(self) -> Bool {
 }
 
 // If steps can be run, so can the first few, which fill no more slots than all of them do.
-proof fn a_start_runs<Op: Operation>(steps: [flattening.Step<Op>], input_count: Int, count: Int) {
+pub proof fn a_start_runs<Op: Operation>(
+  steps: [flattening.Step<Op>],
+  input_count: Int,
+  count: Int,
+) {
   require 0 <= count <= steps.size
   decreases steps.size
   claim if run_steps(steps, input_count) is some(last) {

@@ -225,6 +225,8 @@ pub spec fn Flat.frame(self) -> Frame<Op> {
     else Frame<Op> { slots: [], operands: State<Op> { values: [], effects: [] } }
 }
 
+pub spec fn Flat.totals(self) -> [Int] { @loads.map(count => Int(count)) }
+
 pub spec fn Flat.is_sound(self) -> Bool {
   run_steps(@steps, @input_count) is some(frame)
     and frame.slots.size == @loads.size
