@@ -275,6 +275,62 @@ pub spec fn fits<Op: Operation>(expression: Expression<Op>, room: Int) -> Bool {
   every argument in arguments { room > 0 and fits(argument, room - 1) }
 }
 
+// The registers that are enough: the most inputs and temporaries that exist and will still be used,
+// at the start or after any statement.
+
+pub spec fn enough_registers<Op: Operation>(trees: Trees<Op>) -> Int {
+  most_needed(trees, trees.statements.size)
+}
+
+// The largest count until this many statements are done.
+pub spec fn most_needed<Op: Operation>(trees: Trees<Op>, done: Int) -> Int {
+  require 0 <= done <= trees.statements.size
+
+  names = names_after(trees.statements[..done], trees.input_count)
+  needed = names.count(name => uses_from(trees, done, name) > 0)
+  if done == 0 { needed } else { max(needed, most_needed(trees, done - 1)) }
+}
+
+// `blank` stands for a `_`, which nothing can use.
+pub spec type Name = input(Int) | temporary(Int) | blank
+
+pub spec fn names_after<Op: Operation>(statements: [Statement<Op>], input_count: Int) -> [Name] {
+  if statements.size == 0 {
+    return range_list(0, input_count).map(number => Name.input(number))
+  }
+
+  last = statements.size - 1
+  names_after(statements[..last], input_count)
+    + statements[last].targets.map(target => name_of(target))
+}
+
+pub spec fn name_of(target: Size?) -> Name {
+  if target is some(number) { :temporary(number) } else { :blank }
+}
+
+// How often a name is used by the statements from `first` on, and by the results.
+pub spec fn uses_from<Op: Operation>(trees: Trees<Op>, first: Int, name: Name) -> Int {
+  require 0 <= first <= trees.statements.size
+  decreases trees.statements.size - first
+
+  if first == trees.statements.size { return uses_in_each(trees.results, name) }
+  uses_in_one(trees.statements[first].value, name) + uses_from(trees, first + 1, name)
+}
+
+pub spec fn uses_in_one<Op: Operation>(expression: Expression<Op>, name: Name) -> Int {
+  match expression {
+    :input(number) => Int(name == :input(number))
+    :temporary(number) => Int(name == :temporary(number))
+    :call(_, arguments) => uses_in_each(arguments, name)
+  }
+}
+
+pub spec fn uses_in_each<Op: Operation>(expressions: [Expression<Op>], name: Name) -> Int {
+  if expressions.size == 0 { return 0 }
+  last = expressions.size - 1
+  uses_in_each(expressions[..last], name) + uses_in_one(expressions[last], name)
+}
+
 // The work that's done. Neither code nor trees can branch or loop, so a run makes each call that's
 // written exactly once. These list the operations in that order, with side effects or without.
 

@@ -4,8 +4,9 @@
 pub module
 
 import ./meaning {
-  can_run, evaluate, is_first_fault, is_nested_within, run, run_machine, run_machine_on,
-  stores_before_loading, stores_to, times, work_of_code, work_of_machine_code, work_of_trees,
+  can_run, enough_registers, evaluate, is_first_fault, is_nested_within, run, run_machine,
+  run_machine_on, stores_before_loading, stores_to, times, work_of_code, work_of_machine_code,
+  work_of_trees,
 }
 import ./steps/allocating
 import ./steps/building
@@ -261,6 +262,11 @@ pub fn to_machine_code<Op: Operation>(
   // It refuses as invalid just the trees that `to_code` refuses, whatever the machine.
   claim (fails InvalidTrees(_))
     == not (evaluate(trees) is not none and is_nested_within(trees, deepest_nesting))
+
+  // It refuses other trees only if there aren't enough registers, and then says what's enough.
+  claim if fails TooFewRegisters(refusal) {
+    machine.register_count < refusal.enough == enough_registers(trees)
+  }
 
   // The machine can run the code, which never loads a register before storing to it.
   claim if succeeds { can_run(machine, result) and stores_before_loading(result) }

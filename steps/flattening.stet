@@ -1,12 +1,14 @@
 // Checks trees, and lists their steps in the order that they're evaluated.
 import ../meaning {
-  Scope, State, Value, after_statements, applied, empty_scope, evaluate, evaluate_each,
-  evaluate_one, fits, is_nested_within, with_targets, work_of_each, work_of_one, work_of_statements,
+  Name, Scope, State, Value, after_statements, applied, empty_scope, enough_registers, most_needed,
+  name_of, names_after, uses_from, uses_in_each, uses_in_one, evaluate, evaluate_each, evaluate_one,
+  fits, is_nested_within, with_targets, work_of_each, work_of_one, work_of_statements,
   work_of_trees,
 }
 import ../stacktrees {
   Expression, InvalidTrees, Operation, Problem, Statement, Trees, deepest_nesting,
 }
+import ./needs { most_waiting, totals_of, waiting_count }
 
 // The steps work on a stack of operands, which starts as the inputs, and on a list of slots.
 pub type Step<Op: Operation> =
@@ -21,6 +23,8 @@ type Flattener<Op: Operation> {
   flat: Flat<Op>,
   slots: Map<Size, Size> = Map(),  // The slot of each temporary.
   scope: ProofOnly<Scope<Op>>,
+  names: ProofOnly<List<Name>>,  // The name of each slot.
+  trees: ProofOnly<Trees<Op>>,
 }
 
 pub fn flatten<Op: Operation>(trees: Trees<Op>) -> Flat<Op> fails InvalidTrees {
@@ -32,10 +36,20 @@ pub fn flatten<Op: Operation>(trees: Trees<Op>) -> Flat<Op> fails InvalidTrees {
   }
 
   claim if succeeds { identical(work_of_steps(result.steps), work_of_trees(trees)) }
+  claim if succeeds {
+    most_waiting(result.steps, result.input_count, result.totals()) == enough_registers(trees)
+  }
 
   input_count = trees.input_count
   flat = Flat<Op> { input_count, steps: [:store], loads: List.filled(input_count, 0) }
-  var flattener = Flattener { flat, scope: proof_only(empty_scope<Op>(input_count)) }
+  var flattener = Flattener {
+    flat,
+    scope: proof_only(empty_scope<Op>(input_count)),
+    names: proof_only(names_after(trees.statements[..0], input_count)),
+    trees: proof_only(trees),
+  }
+
+  proof needs.waiting_slots_are_needed_names(trees, 0, flattener.flat.steps, input_count)
   for at, statement in trees.statements {
     invariant flattener.is_sound() and flattener.flat.input_count == input_count
     invariant flattener.operands().values.size == 0
@@ -44,22 +58,39 @@ pub fn flatten<Op: Operation>(trees: Trees<Op>) -> Flat<Op> fails InvalidTrees {
       and identical(done.effects, flattener.operands().effects)
     invariant every done in trees.statements[..at] { fits(done.value, deepest_nesting) }
     invariant identical(flattener.work(), work_of_statements(trees.statements[..at]))
+    invariant flattener.has_names() and flattener.names.size == flattener.flat.loads.size
+    invariant identical(flattener.names, names_after(trees.statements[..at], input_count))
+    invariant every name: Name {
+      flattener.loads_of(name) == uses_from(trees, 0, name) - uses_from(trees, at, name)
+    }
+
+    invariant identical(flattener.trees, trees)
+      and flattener.most_waiting() == most_needed(trees, at)
 
     proof first_statements_run(trees.statements, input_count, at + 1)
     flattener.add_statement(statement) catch problem {
       fail InvalidTrees { statement: at, problem }
     }
+
+    proof needs.waiting_slots_are_needed_names(
+      trees,
+      at + 1,
+      flattener.flat.steps,
+      flattener.names.size,
+    )
   }
 
   flattener.add_operands(trees.results, deepest_nesting) catch problem {
     fail InvalidTrees { statement: none, problem }
   }
 
+  prove identical(flattener.flat.totals(), totals_of(trees))
   take flattener.flat
 }
 
 fn Flattener.add_statement(edit self, statement: Statement<Op>) fails Problem {
-  proved require @is_sound() and @operands().values.size == 0
+  proved require @is_sound() and @has_names() and @names.size == @flat.loads.size
+  proved require @operands().values.size == 0
   claim succeeds
     == (fits(statement.value, deepest_nesting)
       and evaluate_one(statement.value, old @scope, (old self).operands().effects) is some(state)
@@ -78,15 +109,33 @@ fn Flattener.add_statement(edit self, statement: Statement<Op>) fails Problem {
     identical(@work(), (old self).work() + work_of_one(statement.value))
   }
 
+  claim if succeeds {
+    @has_names()
+      and @names.size == @flat.loads.size
+      and identical(@names, old @names + statement.targets.map(target => name_of(target)))
+      and (every name: Name {
+        @loads_of(name) == (old self).loads_of(name) + uses_in_one(statement.value, name)
+      })
+      and @most_waiting() == max(
+        (old self).most_waiting(),
+        waiting_count(@flat.steps, totals_of(@trees), @names.size),
+      )
+  }
+
   @add_expression(statement.value, statement.targets.size, deepest_nesting)
   spec values = @operands().values
+  spec evaluated = self
   first_slot = @flat.loads.size
   @flat.add_store(statement.targets.size)
   for at, target in statement.targets {
     invariant @is_sound()
     invariant identical(with_targets(old @scope, statement.targets[..at], values), some(@scope))
+    invariant @has_names()
+      and identical(@names, old @names + statement.targets[..at].map(target => name_of(target)))
+    invariant every name: Name { @loads_of(name) == evaluated.loads_of(name) }
 
     proof first_targets_are_new(old @scope, statement.targets, values, at + 1)
+    @names = proof_only(@names + [name_of(target)])
     number = target else continue
     if @slots.has(number) { fail :redefined_temporary(number) }
     @slots[number] = first_slot + at
@@ -95,7 +144,7 @@ fn Flattener.add_statement(edit self, statement: Statement<Op>) fails Problem {
 }
 
 fn Flattener.add_operands(edit self, expressions: [Expression<Op>], room: Int) fails Problem {
-  proved require @is_sound() and (room >= 0 or expressions.size == 0)
+  proved require @is_sound() and @has_names() and (room >= 0 or expressions.size == 0)
   spec effects = (old self).operands().effects
   claim succeeds
     == (evaluate_each(expressions, old @scope, effects) is not none
@@ -110,10 +159,19 @@ fn Flattener.add_operands(edit self, expressions: [Expression<Op>], room: Int) f
     identical(@work(), (old self).work() + work_of_each(expressions))
   }
 
+  claim if succeeds {
+    every name: Name {
+      @loads_of(name) == (old self).loads_of(name) + uses_in_each(expressions, name)
+    }
+  }
+
   for at, expression in expressions {
     invariant evaluate_each(expressions[..at], old @scope, effects) is some(state)
       and state.values.size == at
       and @has_pushed(old self, state)
+    invariant every name: Name {
+      @loads_of(name) == (old self).loads_of(name) + uses_in_each(expressions[..at], name)
+    }
 
     proof first_expressions_run(expressions, old @scope, effects, at + 1)
     @add_expression(expression, 1, room)
@@ -123,7 +181,7 @@ fn Flattener.add_operands(edit self, expressions: [Expression<Op>], room: Int) f
 // The expression has to give `wanted` values, and nest at most `room` levels deep.
 fn Flattener.add_expression(edit self, expression: Expression<Op>, wanted: Size, room: Int)
     fails Problem {
-  proved require @is_sound() and room >= 0
+  proved require @is_sound() and @has_names() and room >= 0
   claim succeeds
     == (fits(expression, room)
       and evaluate_one(expression, old @scope, (old self).operands().effects) is some(state)
@@ -136,6 +194,12 @@ fn Flattener.add_expression(edit self, expression: Expression<Op>, wanted: Size,
 
   claim if succeeds {
     identical(@work(), (old self).work() + work_of_one(expression))
+  }
+
+  claim if succeeds {
+    every name: Name {
+      @loads_of(name) == (old self).loads_of(name) + uses_in_one(expression, name)
+    }
   }
 
   given = if expression is :call(op, _) { op.signature().gives } else { 1 }
@@ -159,6 +223,7 @@ fn Flattener.add_expression(edit self, expression: Expression<Op>, wanted: Size,
 fn Flat.add_load(edit self, slot: Size) {
   proved require @is_sound() and slot < @loads.size
   claim @extends(old self, :load(slot))
+  claim @loads == (old @loads).with_item_at(slot, (old @loads)[slot] + 1)
 
   @steps.push(:load(slot))
   @loads[slot] += 1
@@ -261,10 +326,43 @@ spec fn Flattener.is_sound(self) -> Bool {
     }
 }
 
-// The new steps push the state's values, and make its side effects.
+spec fn Flattener.most_waiting(self) -> Int {
+  most_waiting(@flat.steps, @flat.input_count, totals_of(@trees))
+}
+
+spec fn Flattener.slot_of(self, name: Name) -> Int? {
+  match name {
+    :input(number) => if 0 <= number < @flat.input_count { number } else { none }
+    :temporary(number) => Int(try @slots.get(try Size.of(number)))
+    :blank => none
+  }
+}
+
+spec fn Flattener.loads_of(self, name: Name) -> Int {
+  if @slot_of(name) is some(slot) and slot < @flat.loads.size { @flat.loads[slot] } else { 0 }
+}
+
+// Each name leads to the one slot that has it, and a slot without a name is never loaded.
+spec fn Flattener.has_names(self) -> Bool {
+  @names.size <= @flat.loads.size
+    and (every number in 0..@flat.input_count { @names.get(number) == Name.input(number) })
+    and (every number, slot in @slots { @names.get(slot) == Name.temporary(number) })
+    and every slot, count in @flat.loads {
+      if @names.get(slot) is some(name) and name is not :blank {
+        @slot_of(name) == slot
+      } else {
+        count == 0
+      }
+    }
+}
+
+// The new steps push the state's values, make its side effects, and store nothing.
 spec fn Flattener.has_pushed(self, before: Flattener<Op>, state: State<Op>) -> Bool {
   @is_sound()
+    and @has_names()
     and identical(@scope, before.scope)
+    and @flat.loads.size == before.flat.loads.size
+    and @most_waiting() == before.most_waiting()
     and identical(@operands(), State { ..state, values: before.operands().values + state.values })
 }
 

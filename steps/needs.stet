@@ -1,7 +1,8 @@
 // Says how many registers flattened trees need. None of this is built.
 //
 // `totals` says how often each slot is loaded in all, by the steps so far and by those to come.
-import ../stacktrees { Operation }
+import ../meaning { names_after, uses_from }
+import ../stacktrees { Operation, Trees }
 import ./flattening { Step, loads_of, run_steps }
 
 // How many of the slots before `end` will be loaded again after these steps.
@@ -18,5 +19,54 @@ pub spec fn most_waiting<Op: Operation>(steps: [Step<Op>], input_count: Int, tot
     max(before, waiting_count(steps, totals, frame.slots.size))
   } else {
     before
+  }
+}
+
+// The totals that these trees' steps will have. Each name has a slot, in order.
+pub spec fn totals_of<Op: Operation>(trees: Trees<Op>) -> [Int] {
+  names_after(trees.statements, trees.input_count).map(name => uses_from(trees, 0, name))
+}
+
+// The steps are those of the first `done` statements, and have loaded each slot as often as those
+// use its name. So the slots that wait are the names that the rest will use.
+pub proof fn waiting_slots_are_needed_names<Op: Operation>(
+  trees: Trees<Op>,
+  done: Int,
+  steps: [Step<Op>],
+  end: Int,
+) {
+  require 0 <= done <= trees.statements.size
+
+  spec names = names_after(trees.statements[..done], trees.input_count)
+
+  require 0 <= end <= names.size
+  require every slot, name in names {
+    loads_of(steps, slot) == uses_from(trees, 0, name) - uses_from(trees, done, name)
+  }
+
+  decreases end
+
+  claim waiting_count(steps, totals_of(trees), end)
+    == names[..end].count(name => uses_from(trees, done, name) > 0)
+
+  names_stay(trees.statements, trees.input_count, done)
+  if end > 0 { waiting_slots_are_needed_names(trees, done, steps, end - 1) }
+}
+
+// Later statements only add names.
+proof fn names_stay<Op: Operation>(
+  statements: [stacktrees.Statement<Op>],
+  input_count: Int,
+  done: Int,
+) {
+  require 0 <= done <= statements.size
+  decreases statements.size
+
+  spec early = names_after(statements[..done], input_count)
+  spec all = names_after(statements, input_count)
+  claim early.size <= all.size and identical(all[..early.size], early)
+
+  if done < statements.size {
+    names_stay(statements[..statements.size - 1], input_count, done)
   }
 }
