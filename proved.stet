@@ -1,11 +1,12 @@
 // This file is only here for its proofs. A generic function is proved for the types that it's
 // given, so this gives it an operation that can have any identity and any signature.
 import ./meaning {
-  State, Value, fits, inputs, is_nested_within, run, run_on, stepped, times, work_of_code,
+  MachineState, State, Value, enough_registers, fits, inputs, is_nested_within, machine_stepped,
+  run, run_machine, run_machine_on, run_on, stepped, times, work_of_code, work_of_machine_code,
 }
 import ./stacktrees {
-  Expression, Instruction, Machine, MachineInstruction, Nesting, Operation, Signature, Trees,
-  deepest_nesting,
+  Expression, Instruction, Machine, MachineInstruction, Nesting, Operation, Signature,
+  TooFewRegisters, Trees, deepest_nesting,
 }
 import ./steps/sizes
 
@@ -112,6 +113,41 @@ pub fn round_trip(
   (trees.input_count, again)
 }
 
+// Takes one machine's code to another.
+pub fn machine_round_trip(
+  code: [MachineInstruction<AnyOp>],
+  max_nesting: Nesting,
+  machine: Machine,
+  spare: ProofOnly<List<Value<AnyOp>>>,
+) -> (Size, List<MachineInstruction<AnyOp>>) {
+  // Whatever `machine_code_to_trees` returns is valid.
+  claim never fails stacktrees.InvalidTrees(_)
+
+  // The new code leaves the same stack as the old, after the same side effects. Both leave alone
+  // any spare values below the inputs.
+  claim if succeeds {
+    run_machine(code, result.0) is some(end)
+      and run_machine_on(code, spare + inputs<AnyOp>(result.0)) is some(before)
+      and run_machine_on(result.1, spare + inputs<AnyOp>(result.0)) is some(after)
+      and identical(before.stack, on_top_of(spare, end))
+      and identical(after.stack, on_top_of(spare, end))
+  }
+
+  // The new code calls no operation more often than the old did.
+  claim if succeeds {
+    every op: AnyOp {
+      times(work_of_machine_code(result.1), op) <= times(work_of_machine_code(code), op)
+    }
+  }
+
+  trees = stacktrees.machine_code_to_trees(code, max_nesting)
+  proof a_higher_limit_is_kept(trees, max_nesting, deepest_nesting)
+  again = stacktrees.to_machine_code(trees, machine)
+  proof a_machine_leaves_them_alone(code, spare, inputs<AnyOp>(trees.input_count))
+  proof a_machine_leaves_them_alone(again, spare, inputs<AnyOp>(trees.input_count))
+  (trees.input_count, again)
+}
+
 // Code that runs on a stack does just the same with more values below it.
 pub proof fn spare_values_are_left_alone(
   code: [Instruction<AnyOp>],
@@ -126,6 +162,26 @@ pub proof fn spare_values_are_left_alone(
   if code.size > 0 and run_on(code[..code.size - 1], stack) is some(before) {
     spare_values_are_left_alone(code[..code.size - 1], spare, stack)
     a_step_leaves_them_alone(code[code.size - 1], spare, before)
+  }
+}
+
+// So does code with registers.
+pub proof fn a_machine_leaves_them_alone(
+  code: [MachineInstruction<AnyOp>],
+  spare: [Value<AnyOp>],
+  stack: [Value<AnyOp>],
+) {
+  decreases code.size
+  claim if run_machine_on(code, stack) is some(end) {
+    identical(
+      run_machine_on(code, spare + stack),
+      some(MachineState { ..end, stack: on_top_of(spare, end.stack) }),
+    )
+  }
+
+  if code.size > 0 and run_machine_on(code[..code.size - 1], stack) is some(before) {
+    a_machine_leaves_them_alone(code[..code.size - 1], spare, stack)
+    if code[code.size - 1] is :plain(plain) { a_step_leaves_them_alone(plain, spare, before.stack) }
   }
 }
 

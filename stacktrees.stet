@@ -4,9 +4,9 @@
 pub module
 
 import ./meaning {
-  can_run, enough_registers, evaluate, is_first_fault, is_nested_within, run, run_machine,
-  run_machine_on, stores_before_loading, stores_to, times, work_of_code, work_of_machine_code,
-  work_of_trees,
+  as_machine_code, can_run, enough_registers, evaluate, is_first_fault, is_nested_within, run,
+  run_machine, run_machine_on, stores_before_loading, stores_to, times, work_of_code,
+  work_of_machine_code, work_of_trees,
 }
 import ./steps/allocating
 import ./steps/building
@@ -262,6 +262,16 @@ pub fn to_machine_code<Op: Operation>(
   // It refuses as invalid just the trees that `to_code` refuses, whatever the machine.
   claim (fails InvalidTrees(_))
     == not (evaluate(trees) is not none and is_nested_within(trees, deepest_nesting))
+
+  // It gives the same reason, too.
+  claim if fails InvalidTrees(refusal) {
+    to_code(trees) fails InvalidTrees(reason) and reason == refusal
+  }
+
+  // A machine that can run the code from `to_code` gets that code.
+  claim if to_code(trees) succeeds and can_run(machine, as_machine_code(to_code(trees))) {
+    succeeds and identical(result, as_machine_code(to_code(trees)))
+  }
 
   // It refuses other trees only if there aren't enough registers, and then says what's enough.
   claim if fails TooFewRegisters(refusal) {
