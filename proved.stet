@@ -143,8 +143,10 @@ pub fn machine_round_trip(
   trees = stacktrees.machine_code_to_trees(code, max_nesting)
   proof a_higher_limit_is_kept(trees, max_nesting, deepest_nesting)
   again = stacktrees.to_machine_code(trees, machine)
+
+  // As in `round_trip`, neither code looks below the inputs.
   proof a_machine_leaves_them_alone(code, spare, inputs<AnyOp>(trees.input_count))
-  proof a_machine_leaves_them_alone(again, spare, inputs<AnyOp>(trees.input_count))
+  proof a_machine_leaves_them_alone(again, spare, inputs<AnyOp>(trees.input_count))  // Likewise.
   (trees.input_count, again)
 }
 

@@ -169,9 +169,6 @@ fn Flattener.add_operands(edit self, expressions: [Expression<Op>], room: Int) f
     invariant evaluate_each(expressions[..at], old @scope, effects) is some(state)
       and state.values.size == at
       and @has_pushed(old self, state)
-    invariant every name: Name {
-      @loads_of(name) == (old self).loads_of(name) + uses_in_each(expressions[..at], name)
-    }
 
     proof first_expressions_run(expressions, old @scope, effects, at + 1)
     @add_expression(expression, 1, room)
