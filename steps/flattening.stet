@@ -1,8 +1,8 @@
 // Checks trees, and lists their steps in the order that they're evaluated.
 import ../meaning {
-  Name, Scope, State, Value, after_statements, applied, empty_scope, enough_registers, most_needed,
-  name_of, names_after, uses_from, uses_in_each, uses_in_one, evaluate, evaluate_each, evaluate_one,
-  fits, is_nested_within, with_targets, work_of_each, work_of_one, work_of_statements,
+  Name, Scope, State, Value, after_statements, applied, empty_scope, enough_registers, evaluate,
+  evaluate_each, evaluate_one, fits, is_nested_within, most_needed, name_of, names_after, uses_from,
+  uses_in_each, uses_in_one, with_targets, work_of_each, work_of_one, work_of_statements,
   work_of_trees,
 }
 import ../stacktrees {
