@@ -42,6 +42,9 @@ declare side effects for one that reads something that can change, or whose fail
 | `to_trees(code)` | Returns the number of inputs, some statements, and an expression for each value that's left on the stack. |
 | `to_code(trees)` | Returns stack code, or fails with `InvalidTrees`, which says where and why. |
 | `inputs_needed(code)` | Returns just the number of inputs. |
+| `to_machine_code(trees, machine)` | Returns code that your machine can run, or fails with `InvalidTrees` or `TooFewRegisters`. |
+| `machine_code_to_trees(code)` | Is `to_trees` for code with registers. It may fail with `LoadBeforeStore`. |
+| `machine_inputs_needed(code)` | Is `inputs_needed` for code with registers. It doesn't check the loads. |
 
 Code is a list of `apply(op)`, `drop`, `dup`, `over`, `swap`, `rot`, `pick(n)` and `roll(n)`.
 `to_code` may use any of them, even if the original didn't. Trees are plain data, which you can
@@ -60,6 +63,59 @@ yourself.
 
 A million instructions go to trees and back in about a third of a second, even if they roll values
 up from deep in the stack.
+
+## Code for your own machine
+Few machines have every shuffle. Say which ones yours has, and how many registers you can spare:
+
+```stet
+import vm/stacktrees { Instruction, Machine, Operation, Signature, TooFewRegisters }
+
+type Op = sub | mul
+
+Op is Operation {
+  fn signature(self) -> Signature { Signature { takes: 2, gives: 1 } }
+}
+
+fn main() {
+  code: List<Instruction<Op>> = [:swap, :apply(:sub)]
+  trees = stacktrees.to_trees(code)
+  Console.print("{stacktrees.to_machine_code(trees, Machine { has_swap: true })}")
+
+  with_registers = stacktrees.to_machine_code(trees, Machine { register_count: 2 })
+  Console.print("{with_registers}")
+  Console.print("{stacktrees.machine_code_to_trees(with_registers)}")
+
+  _ = stacktrees.to_machine_code(trees, Machine { register_count: 1 }) catch TooFewRegisters(e) {
+    Console.print("{e.enough} registers are enough")
+  }
+}
+```
+```text
+[swap, sub]
+[store(0), store(1), load(0), load(1), sub]
+return sub(in1, in0)
+2 registers are enough
+```
+
+A `Machine` has `drop`, and whatever you set of `has_dup`, `has_over`, `has_swap`, `has_rot`,
+`deepest_pick`, `deepest_roll` and `register_count`. A shuffle counts only as it's spelled, so
+allowing `pick` doesn't allow `dup`.
+
+Its code is a list of `MachineInstruction`, each of which is one of these:
+- `plain(instruction)` is any of the instructions above, as in `:plain(:dup)`.
+- `store(n)` pops the top value into register n. Registers are numbered from 0.
+- `load(n)` pushes a copy of register n.
+
+Registers are scratch space. Your operations mustn't touch them, they hold nothing known at the
+start, and what's left in them is no result.
+
+If your machine can run the code from `to_code`, you get that. Otherwise you get code that keeps
+inputs and temporaries in registers, and has no shuffle but `drop`. To see how many are enough,
+count the inputs and temporaries that exist and will still be used, at the start and after each
+statement, and take the largest count. With fewer, `TooFewRegisters` tells you that number.
+
+`machine_code_to_trees` takes a `max_nesting` too. Stores and loads vanish as shuffles do. Code that
+loads a register before any store to it is refused, with the register and the load's position.
 
 ## Demo
 demo/main.stet is a small calculator language, whose numbers are operations too.
@@ -84,8 +140,22 @@ defines what code and trees do, and the claims are in stacktrees.stet and proved
 - **Round trip.** `to_code` accepts whatever `to_trees` returns. The new code leaves the same stack
   as the old, after the same side effects, and calls no operation more often. Any spare values below
   the inputs are left alone.
+- **To a machine.** The code from `to_machine_code` uses only the shuffles, depths and registers
+  that the machine has, and never loads a register before storing to it. It leaves the same stack as
+  the trees after the same side effects, and calls just the operations that they call, in their
+  order. It's the code from `to_code` whenever the machine can run that.
+- **Enough registers.** Trees that `to_code` refuses are refused for the same reason on any machine.
+  Others are refused only if it has fewer registers than are enough, and the refusal gives that
+  number.
+- **From a machine.** `machine_code_to_trees` refuses just the code that loads a register before any
+  store to it, and points to the first such load. For all other code, the rules above on inputs,
+  trees and computing once hold with registers too. `machine_inputs_needed` ends and never panics on
+  any code.
+- **From one machine to another.** Trees from `machine_code_to_trees` are never refused as invalid.
+  The new code leaves the same stack as the old, after the same side effects, and calls no operation
+  more often. Any spare values below the inputs are left alone.
 
-Both conversions are also proved to end, and not to panic unless memory runs out, the call stack
+All four conversions are also proved to end, and not to panic unless memory runs out, the call stack
 overflows, or a count of values passes 2^56. No rule is left to a check at run time. Printing ends
 and doesn't panic on any trees, however deep they are, unless memory runs out.
 
@@ -96,14 +166,18 @@ Where the proofs stop:
 
 ## What's only tested
 The tests use a separate stack machine, on generated programs and hand-built trees, and on every
-program of five instructions from a set of twelve. They check the rules above again, and these:
+program of five instructions from a set of twelve. Code with registers is tried on generated
+programs, trees and machines. They check the rules above again, and these:
 - No name could be replaced by its expression without repeating a call, reordering side effects or
   nesting too deep.
 - Every name is used, names are numbered in order, an input gets none, and an unused operation
   without side effects is left out.
 - A refusal points to the first statement that's wrong.
 - A printed expression reads back as itself, if its operations' names are letters and digits.
+- Code with registers gives the same trees, names and all, as it does with shuffles in their place.
+- A machine's code has no more stores than the trees have inputs and temporaries that are used.
 
-These are tested by example: the layout of printed trees, the reason that a refusal gives, the
-removal of needless shuffles, that 1,000 levels fit on the call stack, and programs of a million
-instructions. That time keeps in step with size is measured on about 150 repeated patterns.
+These are tested by example: the layout of printed trees and instructions, the reason that a refusal
+gives, the removal of needless shuffles, that 1,000 levels fit on the call stack, and programs of a
+million instructions. That time keeps in step with size is measured on about 200 repeated patterns,
+and with huge register numbers and counts.
