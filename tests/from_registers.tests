@@ -49,7 +49,8 @@ test "the first load before a store is refused, even if nothing uses it" {
 }
 
 test "so it is in code whose inputs wouldn't fit in memory" {
-  expect trees("pick:1000000000000 load:7") fails LoadBeforeStore { register: 7, position: 1 }
+  code: MachineCode = [:plain(:pick(1_000_000_000_000)), :load(7)]
+  expect machine_code_to_trees(code) fails LoadBeforeStore { register: 7, position: 1 }
 }
 
 test "code with stray loads is refused exactly where a machine would stop" (
