@@ -1,9 +1,11 @@
 # Notes
 
 ## Open questions about the spec
-- **Should counting the inputs refuse a load before any store?** The ticket refuses such code on the
-  way to trees, and has the count work "as today", which is a call that can't fail. So
-  `machine_inputs_needed` counts that load as pushing one value, like any other.
+- **May a store and the load right after it stay, if the value is loaded again later?** The ticket
+  leaves out every such pair. But `read dup mul` is `read store(0) load(0) load(0) mul`, and without
+  its pair that would load a register that holds nothing, or some older value. Rules 9 and 10 come
+  first, so a pair stays if its register is loaded again before the next store to it. That goes by
+  the instructions alone, and not by whether the older value happens to be equal.
 
 ## Rules that must always hold
 1. The trees compute what my code computed, whatever its inputs are.
@@ -24,6 +26,9 @@
 11. Valid trees are never refused when I have enough registers. To find what's enough, count the
     inputs and temporaries that already exist and will still be used, at the start and after each
     statement, and take the largest count.
+12. Leaving out stores and loads never makes the code longer, and it calls the same operations in
+    the same order.
+13. Trees that would get code for a machine with every store and load left in still get code for it.
 
 ## Other rules
 - "Out of order" means the order of side effects. An operation without any may move, so
@@ -48,11 +53,18 @@
 - A machine gets the code from `to_code` if it has every shuffle in it, as it's spelled there. So
   allowing `pick` doesn't allow `dup`, and a `dup` isn't rewritten as `pick(0)`.
 - Otherwise the code has no shuffle but `drop`, and stores each input and temporary that's used,
-  once. With fewer registers than are enough, that's always refused, with the number that's enough.
+  once at most. A `store(n)` that's followed at once by that value's only `load(n)` is left out with
+  it, and so is each such pair that this brings together. The other instructions keep their order
+  and their register numbers.
+- A machine gets that shorter code if it has every register that the code names, even with fewer
+  than are enough. Registers aren't renumbered, so code that names only register 2 takes three. Any
+  other machine is refused, with the number that's enough, which may be more than the code takes.
+- The shorter code may reach for fewer inputs than the trees have.
 - Stores and loads vanish from trees as shuffles do, and never cause a name by themselves. A value
   that's stored and never loaded counts as dropped, and what's left in a register is no result.
 - A store takes one value from the stack, which counts toward the inputs.
 - Code that loads a register before any store to it is refused at the first such load, even if the
   value is never used. That's checked before any memory is taken for its inputs.
+- Counting the inputs doesn't refuse such a load, which pushes one value like any other.
 - `Instruction` and `Problem` have no cases for registers, since a new case would stop a program's
   `match` from building. Code with registers has a type and calls of its own.
