@@ -1,5 +1,6 @@
 // Turns flattened trees into code that keeps its slots in registers, and has no shuffle but drop. A
 // slot has a register from its store until its last load, so one that's never loaded gets none.
+// If its only load would come straight after its store, both are left out.
 import ../meaning { State, Value, inputs, run_machine, run_machine_on, work_of_machine_code }
 import ../stacktrees { MachineInstruction, Operation }
 import ./emitting { a_start_runs }
@@ -90,10 +91,18 @@ fn Allocator.load(edit self, slot: Size, frame: ProofOnly<Frame<Op>>) {
   claim @registers.count == old @registers.count
   claim identical(work_of_machine_code(@code), work_of_machine_code(old @code))
 
-  @code.push(:load(@registers.get(slot)))
+  register = @registers.get(slot)
   @operand_count = to_size(@operand_count + 1)
   @loads_left[slot] -= 1
-  if @loads_left[slot] == 0 { @registers.release(slot) }
+  is_last_load = @loads_left[slot] == 0
+  if is_last_load { @registers.release(slot) }
+
+  // A value that was just stored can stay on the stack instead, unless a later load needs it.
+  if is_last_load and @code.last() is some(:store(stored)) and stored == register {
+    _ = @code.pop()
+  } else {
+    @code.push(:load(register))
+  }
 }
 
 fn Allocator.apply(edit self, op: Op, frame: ProofOnly<Frame<Op>>) {

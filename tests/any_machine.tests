@@ -4,7 +4,7 @@ import stacktrees {
   machine_code_to_trees, to_code, to_machine_code, to_trees,
 }
 import ./hand_built { Move, Slip, refusal_of, slipped, written }
-import ./long_code { long_code_of }
+import ./long_code { long_code_of, struck_out }
 import ./machine { evaluate, run_with_registers, sample_inputs }
 import ./words { Few, Shallow, Sketch, Word, code_of }
 
@@ -71,7 +71,7 @@ fn check(trees: Trees<Word>, shuffles: Shuffles) {
   stack = sample_inputs(2 + trees.input_count)
   expected = evaluate(trees, stack[2..])
   plain = to_code(trees).map(instruction => MachineInstruction.plain(instruction))
-  long = long_code_of(trees)
+  short = struck_out(long_code_of(trees))
   for register_count in 0..=enough + 1 {
     machine = shuffles.with_registers(register_count)
     code = to_machine_code(trees, machine) catch TooFewRegisters(refusal) {
@@ -80,7 +80,7 @@ fn check(trees: Trees<Word>, shuffles: Shuffles) {
     }
 
     expect can_run(machine, code)
-    expect code == if can_run(machine, plain) { plain } else { long }
+    expect code == if can_run(machine, plain) { plain } else { short }
     expect code.count(instruction => instruction is :store(_)) <= used.size
 
     // This run fails if a register is loaded before it's stored to.

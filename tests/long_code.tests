@@ -1,6 +1,6 @@
-// A slow and plain way to write code with registers, with every store and load left in. It calls
-// nothing of the package's.
-import stacktrees { Expression, Trees }
+// A slow and plain way to write code with registers, with every store and load left in, and then to
+// strike out the needless ones. It calls nothing of the package's.
+import stacktrees { Expression, MachineInstruction, Trees }
 import ./words { MachineCode, Word }
 
 type Name = Expression<Word>
@@ -57,4 +57,23 @@ fn Writer.write(edit self, expression: Expression<Word>) {
   @code.push(:load(register))
   _ = @uses.remove(0)
   if not @uses.has(expression) { @free.push(register) }
+}
+
+// Strikes out one pair at a time, until there's none left that can go.
+pub fn struck_out(long: MachineCode) -> MachineCode {
+  var code = copy long
+  while find_needless_pair(code) is some(at) { code.remove_range(at, at + 2) }
+  code
+}
+
+fn find_needless_pair(code: MachineCode) -> Int? {
+  for at, instruction in code {
+    :store(register) = instruction else continue
+    store = MachineInstruction<Word>.store(register)
+    load = MachineInstruction<Word>.load(register)
+    if code.get(at + 1) != load { continue }
+    if code[at + 2..].first_where(later => later == store or later == load) != load { return at }
+  }
+
+  none
 }

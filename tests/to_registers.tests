@@ -6,14 +6,14 @@ import ./words { MachineCode, Word, call, parse, parse_with_registers }
 
 const trillion = 1_000_000_000_000
 
-fn code_for(source: Str, machine: Machine) -> MachineCode {
+pub fn code_for(source: Str, machine: Machine) -> MachineCode {
   to_machine_code(to_trees(parse(source)), machine)
 }
 
-fn bare(register_count: Size) -> Machine { Machine { register_count } }
+pub fn bare(register_count: Size) -> Machine { Machine { register_count } }
 
 // Puts numbers in front of the code, and shows what it does with them.
-fn on_stack(numbers: Str, code: MachineCode) -> Text {
+pub fn on_stack(numbers: Str, code: MachineCode) -> Text {
   "{machine_code_to_trees(parse_with_registers(numbers) + code)}".replace("\n", "; ")
 }
 
