@@ -57,8 +57,8 @@
   it, and so is each such pair that this brings together. The other instructions keep their order
   and their register numbers.
 - A machine gets that shorter code if it has every register that the code names, even with fewer
-  than are enough. Registers aren't renumbered, so code that names only register 2 takes three. Any
-  other machine is refused, with the number that's enough, which may be more than the code takes.
+  than are enough. Any other machine is refused, with the number that's enough, which may be more
+  than the code takes.
 - The shorter code may reach for fewer inputs than the trees have.
 - Stores and loads vanish from trees as shuffles do, and never cause a name by themselves. A value
   that's stored and never loaded counts as dropped, and what's left in a register is no result.

@@ -254,7 +254,7 @@ pub data Machine {
 
 // Returns code that does what the trees do, and that the machine can run. That's the code from
 // `to_code` if the machine has all of its shuffles. Otherwise it keeps inputs and temporaries in
-// registers.
+// registers, apart from those whose only load would come straight after their store.
 pub fn to_machine_code<Op: Operation>(
   trees: Trees<Op>,
   machine: Machine,
@@ -299,7 +299,7 @@ pub fn to_machine_code<Op: Operation>(
   }
 
   allocation = allocating.allocation_of(flattening.flatten(trees))
-  if allocation.register_count > machine.register_count {
+  if not allocation.code.all(instruction => machine.has_register_for(instruction)) {
     fail TooFewRegisters { enough: allocation.register_count }
   }
 
@@ -319,8 +319,16 @@ fn Machine.has<Op: Operation>(self, instruction: Instruction<Op>) -> Bool {
   }
 }
 
+fn Machine.has_register_for<Op: Operation>(self, instruction: MachineInstruction<Op>) -> Bool {
+  match instruction {
+    :plain(_) => true
+    :store(register) | :load(register) => register < @register_count
+  }
+}
+
 // Count the inputs and temporaries that exist and will still be used, at the start and after each
 // statement. `enough` is the largest of those counts, and any machine with that many gets code.
+// Fewer may do too.
 pub data TooFewRegisters { enough: Size }
 
 // `statement` is the position of the first one that's wrong, or none if it's the results that are.

@@ -8,7 +8,8 @@ import ./flattening { Flat, Frame, Step, after_step, loads_of, run_steps, work_o
 import ./needs { most_waiting, waiting_count }
 import ./sizes { to_size }
 
-// The code uses the registers below `register_count`.
+// The code uses only registers below `register_count`, which also counts those whose stores and
+// loads were all left out.
 pub data Allocation<Op: Operation> { code: List<MachineInstruction<Op>>, register_count: Size }
 
 type Allocator<Op: Operation> {

@@ -75,7 +75,8 @@ fn check(trees: Trees<Word>, shuffles: Shuffles) {
   for register_count in 0..=enough + 1 {
     machine = shuffles.with_registers(register_count)
     code = to_machine_code(trees, machine) catch TooFewRegisters(refusal) {
-      expect register_count < enough and refusal.enough == enough and not can_run(machine, plain)
+      expect register_count < enough and refusal.enough == enough
+      expect not can_run(machine, plain) and not can_run(machine, short)
       continue
     }
 

@@ -1,5 +1,5 @@
 // A value isn't stored just to be loaded straight back.
-import stacktrees { machine_code_to_trees, to_machine_code, to_trees }
+import stacktrees { TooFewRegisters, machine_code_to_trees, to_machine_code, to_trees }
 import ./to_registers { bare, code_for, on_stack }
 import ./words { parse, parse_with_registers }
 
@@ -16,6 +16,31 @@ test "so is a pair that this brings together" {
   code = code_for("divmod swap", bare(2))
   expect code == parse_with_registers("divmod store:0 store:1 load:0 load:1")
   expect on_stack("17 5", code) == "t0, t1 = divmod(17, 5); return t1, t0"
+}
+
+test "a machine that can run the shorter code gets it, with fewer registers than are enough" {
+  source = "swap 1 add swap 1 add"
+  expect code_for(source, bare(1)) == parse_with_registers("store:0 1 add load:0 1 add")
+  expect code_for(source, bare(0)) fails TooFewRegisters { enough: 2 }
+}
+
+test "one that can't is told what's enough, and not what the shorter code takes" {
+  trees = to_trees(parse("swap sub mul add"))
+  expect "{trees}" == "return add(in0, mul(in1, sub(in3, in2)))"
+
+  code = to_machine_code(trees, bare(2))
+  expect code == parse_with_registers("store:0 store:1 load:0 load:1 sub mul add")
+  expect on_stack("1 2 3 10", code) == "return add(1, mul(2, sub(10, 3)))"
+  expect to_machine_code(trees, bare(1)) fails TooFewRegisters { enough: 4 }
+}
+
+test "one register holds a remainder while its quotient is printed" {
+  trees = to_trees(parse("divmod swap print neg"))
+  expect "{trees}" == "t0, t1 = divmod(in0, in1)\nprint(t0)\nreturn neg(t1)"
+
+  code = to_machine_code(trees, bare(1))
+  expect code == parse_with_registers("divmod store:0 print load:0 neg")
+  expect on_stack("17 5", code) == "t0, t1 = divmod(17, 5); print(t0); return neg(t1)"
 }
 
 test "the shorter code may reach for fewer inputs than the trees have" {

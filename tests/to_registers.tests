@@ -65,7 +65,9 @@ test "a value that's never used takes no register" {
 
   expect on_stack("17 0 5", to_machine_code(trees, bare(2)))
     == "t0, _ = divmod(17, 5); return add(t0, t0)"
-  expect to_machine_code(trees, bare(1)) fails TooFewRegisters { enough: 2 }
+  expect to_machine_code(trees, bare(1))
+    == parse_with_registers("store:0 drop load:0 divmod drop store:0 load:0 load:0 add")
+  expect to_machine_code(trees, bare(0)) fails TooFewRegisters { enough: 2 }
 }
 
 test "invalid trees are refused as such, whatever the machine" {
