@@ -73,6 +73,23 @@ fn print_squares_with_one_register() {
   if convert_for_machine("squares", code, 1) != expected { panic("it doesn't print each square") }
 }
 
+// All but two of the inputs would be stored and then loaded in reverse, one pair inside another.
+fn swap_the_last_of_many_inputs() {
+  count = million / 2
+  var results = List.filled_by(count, at => stacktrees.Expression<Op>.input(at))
+  results.swap(count - 2, count - 1)
+  trees = stacktrees.Trees<Op> { input_count: count, statements: [], results }
+  start = Clock.monotonic()
+  code = stacktrees.to_machine_code(trees, Machine { register_count: 2 })
+  elapsed = Clock.monotonic() - start
+  Console.print("one swap: {code.size} instructions for {count} inputs in {elapsed}")
+  if code != [:store(0), :store(1), :load(0), :load(1)] { panic("it isn't just the swap") }
+
+  swapped = stacktrees.Trees<Op> { input_count: 2, statements: [], results: [:input(1), :input(0)] }
+  if stacktrees.machine_code_to_trees(code) != swapped { panic("it doesn't open as the swap") }
+  if elapsed > time_limit { panic("it took too long") }
+}
+
 // These numbers differ only in their high bits, which a careless hash would ignore.
 fn open_huge_registers() {
   count = million / 2
@@ -106,6 +123,7 @@ fn main() {
   convert("effects in reverse", reversed, half - 1 + 249)
 
   print_squares_with_one_register()
+  swap_the_last_of_many_inputs()
   open_huge_registers()
   _ = convert_for_machine("many registers", repeated([:apply(:read), :dup], million), half)
   _ = convert_for_machine("a trillion to spare", [:roll(million)], million * million)
