@@ -174,6 +174,31 @@ pub spec fn can_run<Op: Operation>(machine: Machine, code: [MachineInstruction<O
   }
 }
 
+// A pair is a store with a load of the same register right after it. It's needless if nothing loads
+// that register again before the code ends, or before the next store to it.
+pub spec fn has_no_needless_pair<Op: Operation>(code: [MachineInstruction<Op>]) -> Bool {
+  (every register: Size { not was_last_used_by_pair(code, register) })
+    and every at, instruction in code {
+      if instruction is :store(register) { not was_last_used_by_pair(code[..at], register) }
+    }
+}
+
+pub spec fn was_last_used_by_pair<Op: Operation>(
+  code: [MachineInstruction<Op>],
+  register: Int,
+) -> Bool {
+  claim if result { stores_to(code, register) }
+
+  if code.size == 0 { return false }
+  before = code[..code.size - 1]
+  match code[code.size - 1] {
+    :store(stored) if stored == register => false
+    :load(loaded) if loaded == register =>
+      before.last() is some(:store(stored)) and stored == register
+    else => was_last_used_by_pair(before, register)
+  }
+}
+
 // The same instructions, as code for a machine.
 pub spec fn as_machine_code<Op: Operation>(code: [Instruction<Op>]) -> [MachineInstruction<Op>] {
   code.map(instruction => MachineInstruction.plain(instruction))

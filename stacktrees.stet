@@ -4,9 +4,9 @@
 pub module
 
 import ./meaning {
-  as_machine_code, can_run, enough_registers, evaluate, is_first_fault, is_nested_within, run,
-  run_machine, run_machine_on, stores_before_loading, stores_to, times, work_of_code,
-  work_of_machine_code, work_of_trees,
+  as_machine_code, can_run, enough_registers, evaluate, has_no_needless_pair, is_first_fault,
+  is_nested_within, run, run_machine, run_machine_on, stores_before_loading, stores_to, times,
+  work_of_code, work_of_machine_code, work_of_trees,
 }
 import ./steps/allocating
 import ./steps/building
@@ -280,6 +280,9 @@ pub fn to_machine_code<Op: Operation>(
 
   // The machine can run the code, which never loads a register before storing to it.
   claim if succeeds { can_run(machine, result) and stores_before_loading(result) }
+
+  // It never stores a value just to load it straight back.
+  claim if succeeds { has_no_needless_pair(result) }
 
   // The code leaves the same stack as the trees, after the same side effects.
   claim if succeeds {

@@ -1,7 +1,10 @@
 // Turns flattened trees into code that keeps its slots in registers, and has no shuffle but drop. A
 // slot has a register from its store until its last load, so one that's never loaded gets none.
 // If its only load would come straight after its store, both are left out.
-import ../meaning { State, Value, inputs, run_machine, run_machine_on, work_of_machine_code }
+import ../meaning {
+  State, Value, has_no_needless_pair, inputs, run_machine, run_machine_on, was_last_used_by_pair,
+  work_of_machine_code,
+}
 import ../stacktrees { MachineInstruction, Operation }
 import ./emitting { a_start_runs }
 import ./flattening { Flat, Frame, Step, after_step, loads_of, run_steps, work_of_steps }
@@ -39,7 +42,7 @@ pub fn allocation_of<Op: Operation>(flat: Flat<Op>) -> Allocation<Op> {
   proved require flat.is_sound()
   claim identical(run_machine(result.code, flat.input_count), some(flat.frame().operands))
   claim identical(work_of_machine_code(result.code), work_of_steps(flat.steps))
-  claim is_bare(result.code, result.register_count)
+  claim is_bare(result.code, result.register_count) and has_no_needless_pair(result.code)
   claim result.register_count == most_waiting(flat.steps, flat.input_count, flat.totals())
 
   var allocator = Allocator<Op> {
@@ -196,12 +199,24 @@ spec fn Allocator.reaches(self, frame: Frame<Op>) -> Bool {
 spec fn Allocator.leaves(self, slots: [Value<Op>], stack: State<Op>) -> Bool {
   slots.size <= @registers.of_slot.size == @loads_left.size
     and is_bare(@code, @registers.count)
+    and @keeps_only_needed_pairs()
     and run_machine_on(@code, inputs<Op>(@input_count)) is some(state)
     and identical(state.stack, stack)
     and every slot, held in @registers.of_slot {
       if held is some(register) {
         slot < slots.size and identical(state.registers.get(register), some(slots[slot]))
       }
+    }
+}
+
+// If a register was last used by a store and the load right after it, it's still held for another
+// load.
+spec fn Allocator.keeps_only_needed_pairs(self) -> Bool {
+  (every register: Size {
+    if was_last_used_by_pair(@code, register) { @registers.of_slot.has(some(register)) }
+  })
+    and every at, instruction in @code {
+      if instruction is :store(register) { not was_last_used_by_pair(@code[..at], register) }
     }
 }
 
