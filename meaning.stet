@@ -356,6 +356,13 @@ pub spec fn uses_in_each<Op: Operation>(expressions: [Expression<Op>], name: Nam
   uses_in_each(expressions[..last], name) + uses_in_one(expressions[last], name)
 }
 
+// How long code with registers is with every store and load left in. It has a store or a drop for
+// each input and target, a load for each use of a name, and an instruction for each call.
+pub spec fn full_length<Op: Operation>(trees: Trees<Op>) -> Int {
+  names = names_after(trees.statements, trees.input_count)
+  names.size + names.map(name => uses_from(trees, 0, name)).sum() + work_of_trees(trees).size
+}
+
 // The work that's done. Neither code nor trees can branch or loop, so a run makes each call that's
 // written exactly once. These list the operations in that order, with side effects or without.
 

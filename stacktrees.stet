@@ -4,9 +4,9 @@
 pub module
 
 import ./meaning {
-  as_machine_code, can_run, enough_registers, evaluate, has_no_needless_pair, is_first_fault,
-  is_nested_within, run, run_machine, run_machine_on, stores_before_loading, stores_to, times,
-  work_of_code, work_of_machine_code, work_of_trees,
+  as_machine_code, can_run, enough_registers, evaluate, full_length, has_no_needless_pair,
+  is_first_fault, is_nested_within, run, run_machine, run_machine_on, stores_before_loading,
+  stores_to, times, work_of_code, work_of_machine_code, work_of_trees,
 }
 import ./steps/allocating
 import ./steps/building
@@ -283,6 +283,11 @@ pub fn to_machine_code<Op: Operation>(
 
   // It never stores a value just to load it straight back.
   claim if succeeds { has_no_needless_pair(result) }
+
+  // Any other code than `to_code`'s is no longer than with every store and load left in.
+  claim if succeeds {
+    identical(result, as_machine_code(to_code(trees))) or result.size <= full_length(trees)
+  }
 
   // The code leaves the same stack as the trees, after the same side effects.
   claim if succeeds {

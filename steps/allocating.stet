@@ -44,6 +44,7 @@ pub fn allocation_of<Op: Operation>(flat: Flat<Op>) -> Allocation<Op> {
   claim identical(work_of_machine_code(result.code), work_of_steps(flat.steps))
   claim is_bare(result.code, result.register_count) and has_no_needless_pair(result.code)
   claim result.register_count == most_waiting(flat.steps, flat.input_count, flat.totals())
+  claim result.code.size <= flat.loads.size + flat.totals().sum() + work_of_steps(flat.steps).size
 
   var allocator = Allocator<Op> {
     loads_left: flat.loads,
@@ -65,6 +66,8 @@ pub fn allocation_of<Op: Operation>(flat: Flat<Op>) -> Allocation<Op> {
     invariant identical(work_of_machine_code(allocator.code), work_of_steps(flat.steps[..at]))
     invariant allocator.registers.count
       == most_waiting(flat.steps[..at], flat.input_count, flat.totals())
+    invariant allocator.code.size + allocator.loads_left.sum()
+      <= allocator.stored_count + flat.loads.sum() + work_of_steps(flat.steps[..at]).size
 
     proof a_start_runs(flat.steps, flat.input_count, at + 1)
     spec frame = run_steps(flat.steps[..at], flat.input_count) else flat.frame()
@@ -92,7 +95,7 @@ fn Allocator.load(edit self, slot: Size, frame: ProofOnly<Frame<Op>>) {
   proved require slot < frame.slots.size and @loads_left[slot] > 0
   claim after_step(frame, :load(slot)) is some(next) and @reaches(next) and @holds_only_needed()
   claim @loads_left == (old @loads_left).with_item_at(slot, (old @loads_left)[slot] - 1)
-  claim @registers.count == old @registers.count
+  claim @registers.count == old @registers.count and @code.size <= (old @code).size + 1
   claim identical(work_of_machine_code(@code), work_of_machine_code(old @code))
 
   register = @registers.get(slot)
@@ -113,6 +116,7 @@ fn Allocator.apply(edit self, op: Op, frame: ProofOnly<Frame<Op>>) {
   proved require @reaches(frame) and op.signature().takes <= @operand_count
   claim after_step(frame, :apply(op)) is some(next) and @reaches(next)
   claim identical(work_of_machine_code(@code), work_of_machine_code(old @code) + [op])
+  claim @code.size == (old @code).size + 1
 
   @code.push(:plain(:apply(op)))
   @operand_count = to_size(@operand_count - op.signature().takes + op.signature().gives)
@@ -126,6 +130,7 @@ fn Allocator.store(edit self, frame: ProofOnly<Frame<Op>>) {
   claim @reaches(next) and @holds_only_needed()
   claim @registers.count == max(old @registers.count, @registers.held_count())
   claim identical(work_of_machine_code(@code), work_of_machine_code(old @code))
+  claim @code.size == (old @code).size + old @operand_count
 
   first = @stored_count
   @stored_count += @operand_count

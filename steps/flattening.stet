@@ -40,6 +40,8 @@ pub fn flatten<Op: Operation>(trees: Trees<Op>) -> Flat<Op> fails InvalidTrees {
     most_waiting(result.steps, result.input_count, result.totals()) == enough_registers(trees)
   }
 
+  claim if succeeds { identical(result.totals(), totals_of(trees)) }
+
   input_count = trees.input_count
   flat = Flat<Op> { input_count, steps: [:store], loads: List.filled(input_count, 0) }
   var flattener = Flattener {
