@@ -1,8 +1,9 @@
 // This file is only here for its proofs. A generic function is proved for the types that it's
 // given, so this gives it an operation that can have any identity and any signature.
 import ./meaning {
-  MachineState, State, Value, enough_registers, fits, inputs, is_nested_within, machine_stepped,
-  run, run_machine, run_machine_on, run_on, stepped, times, work_of_code, work_of_machine_code,
+  MachineState, State, Value, can_run, enough_registers, fits, inputs, is_nested_within,
+  machine_stepped, run, run_machine, run_machine_on, run_on, stepped, times, work_of_code,
+  work_of_machine_code,
 }
 import ./stacktrees {
   Expression, Instruction, Machine, MachineInstruction, Nesting, Operation, Signature,
@@ -148,6 +149,15 @@ pub fn machine_round_trip(
   proof a_machine_leaves_them_alone(code, spare, inputs<AnyOp>(trees.input_count))
   proof a_machine_leaves_them_alone(again, spare, inputs<AnyOp>(trees.input_count))  // Likewise.
   (trees.input_count, again)
+}
+
+// A machine isn't refused if it can run the code that some other machine gets, however few
+// registers it has.
+pub proof fn code_that_runs_is_never_withheld(trees: Trees<AnyOp>, mine: Machine, other: Machine) {
+  claim if stacktrees.to_machine_code(trees, other) succeeds
+      and can_run(mine, stacktrees.to_machine_code(trees, other)) {
+    stacktrees.to_machine_code(trees, mine) succeeds
+  }
 }
 
 // Code that runs on a stack does just the same with more values below it.

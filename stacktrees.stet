@@ -273,6 +273,14 @@ pub fn to_machine_code<Op: Operation>(
     succeeds and identical(result, as_machine_code(to_code(trees)))
   }
 
+  // Any other machine gets the one code with registers, and gets it whenever it can run it.
+  claim if flattening.flatten(trees) succeeds
+      and not can_run(machine, as_machine_code(to_code(trees))) {
+    with_registers = allocating.allocation_of(flattening.flatten(trees)).code
+    succeeds == can_run(machine, with_registers)
+      and if succeeds { identical(result, with_registers) }
+  }
+
   // It refuses other trees only if there aren't enough registers, and then says what's enough.
   claim if fails TooFewRegisters(refusal) {
     machine.register_count < refusal.enough == enough_registers(trees)
