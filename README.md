@@ -112,7 +112,15 @@ start, and what's left in them is no result.
 If your machine can run the code from `to_code`, you get that. Otherwise you get code that keeps
 inputs and temporaries in registers, and has no shuffle but `drop`. To see how many are enough,
 count the inputs and temporaries that exist and will still be used, at the start and after each
-statement, and take the largest count. With fewer, `TooFewRegisters` tells you that number.
+statement, and take the largest count.
+
+A `store(n)` that's followed at once by a `load(n)` is left out with it, and so is each pair that
+this brings together. So `divmod swap` comes back as `divmod store(0) store(1) load(0) load(1)`, and
+the code may reach for fewer inputs than the trees have. A pair stays if its value is loaded again
+later, as in `store(0) load(0) load(0) mul`.
+
+If your machine can run that shorter code, you get it, even with fewer registers than are enough.
+If it can't, `TooFewRegisters` tells you how many are enough.
 
 `machine_code_to_trees` takes a `max_nesting` too. Stores and loads vanish as shuffles do. Code that
 loads a register before any store to it is refused, with the register and the load's position.
@@ -144,9 +152,12 @@ defines what code and trees do, and the claims are in stacktrees.stet and proved
   that the machine has, and never loads a register before storing to it. It leaves the same stack as
   the trees after the same side effects, and calls just the operations that they call, in their
   order. It's the code from `to_code` whenever the machine can run that.
+- **Shorter code.** A load comes straight after a store to its register only if that register is
+  loaded again before the next store to it. Code with registers is no longer than with every store
+  and load left in, which is one instruction for each input, target, use of a name and call.
 - **Enough registers.** Trees that `to_code` refuses are refused for the same reason on any machine.
   Others are refused only if it has fewer registers than are enough, and the refusal gives that
-  number.
+  number. A machine is never refused if it can run the code that any other machine gets.
 - **From a machine.** `machine_code_to_trees` refuses just the code that loads a register before any
   store to it, and points to the first such load. For all other code, the rules above on inputs,
   trees and computing once hold with registers too. `machine_inputs_needed` ends and never panics on
@@ -175,6 +186,8 @@ programs, trees and machines. They check the rules above again, and these:
 - A refusal points to the first statement that's wrong.
 - A printed expression reads back as itself, if its operations' names are letters and digits.
 - Code with registers gives the same trees, names and all, as it does with shuffles in their place.
+- Code with registers is exactly what a plain version gets by writing every store and load, and then
+  striking out pairs. So the other instructions keep their order and their register numbers.
 - A machine's code has no more stores than the trees have inputs and temporaries that are used.
 
 These are tested by example: the layout of printed trees and instructions, the reason that a refusal
