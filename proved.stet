@@ -221,7 +221,7 @@ proof fn a_higher_limit_is_kept(trees: Trees<AnyOp>, limit: Int, higher: Int) {
 
   // The same goes for the results.
   prove every expression in trees.results { fits(expression, higher) } by {
-    fits_more_room(expression, limit, higher)
+    fits_more_room(expression, limit, higher)  // As for a statement's value.
   }
 }
 

@@ -43,6 +43,7 @@ pub fn Positions.slot_at(self, position: Size) -> Size {
 
   var width = 1
   while width <= @counts.size {
+    // The width is always a power of two.
     invariant 1 <= width <= 1 << 57 and (width & (width - 1)) == 0
     decreases 2 * @counts.size - width
 
