@@ -132,8 +132,8 @@ demo/main.stet is a small calculator language, whose numbers are operations too.
     tmp/demo dup mul read read swap sub print
 
 ## What's proved
-These hold for any code, trees, signatures and inputs, whenever the call returns. meaning.stet
-defines what code and trees do, and the claims are in stacktrees.stet and proved.stet.
+These hold for any code, trees and signatures, and any values as inputs, whenever the call returns.
+meaning.stet defines what code and trees do, and the claims are in stacktrees.stet and proved.stet.
 - **Inputs.** Code runs on `inputs_needed` values or more, and runs out of values on any fewer. Its
   trees expect that many. `inputs_needed` always ends and never panics. If the count is too large
   for an Int, it returns the largest Int.
@@ -152,28 +152,38 @@ defines what code and trees do, and the claims are in stacktrees.stet and proved
   that the machine has, and never loads a register before storing to it. It leaves the same stack as
   the trees after the same side effects, and calls just the operations that they call, in their
   order. It's the code from `to_code` whenever the machine can run that.
-- **Shorter code.** A load comes straight after a store to its register only if that register is
-  loaded again before the next store to it. Code with registers is no longer than with every store
-  and load left in, which is one instruction for each input, target, use of a name and call.
+- **Shorter code.** A `store(n)` is followed at once by a `load(n)` only if that value is loaded
+  again later. Code with registers is never longer than it would be with every store and load left
+  in. That the other instructions keep their order and their register numbers is only tested.
 - **Enough registers.** Trees that `to_code` refuses are refused for the same reason on any machine.
-  Others are refused only if it has fewer registers than are enough, and the refusal gives that
-  number. A machine is never refused if it can run the code that any other machine gets.
+  Valid trees are refused only if your machine has fewer registers than are enough, and the refusal
+  says how many are. Your machine is never refused if it can run the code that another one gets for
+  the same trees.
 - **From a machine.** `machine_code_to_trees` refuses just the code that loads a register before any
   store to it, and points to the first such load. For all other code, the rules above on inputs,
   trees and computing once hold with registers too. `machine_inputs_needed` ends and never panics on
   any code.
 - **From one machine to another.** Trees from `machine_code_to_trees` are never refused as invalid.
-  The new code leaves the same stack as the old, after the same side effects, and calls no operation
+  They may be refused for too few registers, even on the machine that the code came from. Otherwise
+  the new code leaves the same stack as the old, after the same side effects, and calls no operation
   more often. Any spare values below the inputs are left alone.
 
 All four conversions are also proved to end, and not to panic unless memory runs out, the call stack
-overflows, or a count of values passes 2^56. No rule is left to a check at run time. Printing ends
-and doesn't panic on any trees, however deep they are, unless memory runs out.
+overflows, or a count of values passes 2^56. Printing ends and doesn't panic on any trees, however
+deep they are, unless memory runs out.
+
+One rule is checked on every call: `to_machine_code` tests that its code fits your machine before it
+returns it. "Enough registers" says when that can end in a refusal.
 
 Where the proofs stop:
-- They take your signatures on trust, and assume that your `signature` and `text` methods return.
-- "Computed once" counts the calls of each operation, and not of each operation and its arguments.
-  It covers code in which every operation differs, and the package has no way to compare two.
+- "The same stack" assumes a stack with all the inputs that the trees expect. On a shorter one, the
+  new code may run where the old ran out of values, as `swap swap` comes back empty.
+- They take your signatures on trust. An operation without side effects is assumed never to fail,
+  and to give the same results for the same arguments.
+- They assume that your `signature` and `text` methods return.
+- "Computed once" limits the total calls of each operation, such as `add`, whatever their arguments.
+  If your code's operations all differ, that means that no call is repeated. Other code is treated
+  just the same, since the package can't compare operations.
 
 ## What's only tested
 The tests use a separate stack machine, on generated programs and hand-built trees, and on every
