@@ -34,3 +34,42 @@ None of these breaks the spec, the README or the notes, but each could hurt a us
    `neg(1,5)`, and an operation that's called `swap` prints just as the shuffle does.
 6. **The README's "about a third of a second" is too low for some deep rolls.** A million rolls of
    random depth took 1.0 to 1.6 s to trees and back, where a plain sum took 0.2 to 0.3 s.
+
+## 2027-01-09, a second review, at dc4b1ae
+**No bug found.**
+
+I looked where the review above didn't, again from a separate project:
+- Other kinds of operation: ones that hold floats (NaN too), empty or accented text, 50 MB of text,
+  arrays of up to 4 KiB, or code and trees of their own, and ones that take and give nothing.
+- Converting twice, on 600,000 random programs, half of them with a `max_nesting` of 1 to 3. The
+  second trip always gave the same code, and the same trees for the same number of inputs. One more
+  register never caused a refusal. The smallest bare machine that got code was never refused the
+  trees of that code.
+- Edited trees: one name for another, a name in its own definition, one name for both results, two
+  programs joined, and a call around trees that are 1,000 deep. Each got the right code or refusal.
+- 13 shapes at two sizes, up to a million instructions, such as calls that are both wide and deep,
+  and rolls that almost cancel. Time kept in step with size, and no conversion took 0.4 s. A million
+  small formulas went to trees and to a machine in 0.6 s altogether.
+- 1,000 levels in four tasks at once, in JavaScript and Wasm with large operations, and on Python
+  threads with small stacks. I didn't try a browser either.
+- `stet prove deps` in the calling project, and `stet release` of the package. Both pass.
+
+### For the owner to decide
+I don't count these as bugs, but each could hurt a user.
+1. **The new code can need a far deeper stack than the old, with no warning.**
+   `1 2 swap - 3 swap - 4 swap - 5 swap -` never holds more than two values. A machine with swap and
+   four registers gets it back as `5 4 3 2 1 - - - -`, which holds five, and so wouldn't fit a
+   calculator with four levels. With 2,000 numbers it holds 1,001. A `Machine` can't say how deep
+   its stack is, and the README doesn't mention it. `max_nesting: 1` kept both at two.
+2. **A slow `signature` is paid for many times over.** I gave an operation a body of code, as a
+   Forth word has, and worked out its signature by `to_trees(body)`. Each level of words then took
+   eight times as long: 3 s for eight levels, and 23 s for nine, which is 29 instructions in all.
+   With the signature stored in the operation, it takes microseconds. Nothing says that `signature`
+   is asked again and again, and so should be quick.
+3. **The default of 1,000 levels overflows a small thread's stack.** Called from Python, a sum of
+   5,000 terms panicked on a thread of 128 KiB. It did on 256 KiB too if an operation can hold a
+   text, and on 1 MiB if one can hold an array of 1 KiB. `max_nesting: 100` cured those three. The
+   README allows for an overflow, but also says that 1,000 levels are tested to fit.
+4. **Trees can't be saved as JSON as they are,** though the README calls them plain data.
+   `data Saved is Json { trees: Trees<Op> }` doesn't build, and the line that the compiler asks for
+   on `Expression` can't be written outside the package. A caller needs a tree type of its own.
