@@ -1,11 +1,7 @@
 # Notes
 
 ## Open questions about the spec
-- **May a store and the load right after it stay, if the value is loaded again later?** The ticket
-  leaves out every such pair. But `read dup mul` is `read store(0) load(0) load(0) mul`, and without
-  its pair that would load a register that holds nothing, or some older value. Rules 9 and 10 come
-  first, so a pair stays if its register is loaded again before the next store to it. That goes by
-  the instructions alone, and not by whether the older value happens to be equal.
+None.
 
 ## Rules that must always hold
 1. The trees compute what my code computed, whatever its inputs are.
@@ -29,6 +25,8 @@
 12. Leaving out stores and loads never makes the code longer, and it calls the same operations in
     the same order.
 13. Trees that would get code for a machine with every store and load left in still get code for it.
+14. Code fits a stack with room for the number of values that I'm told, and overflows any smaller
+    one.
 
 ## Other rules
 - "Out of order" means the order of side effects. An operation without any may move, so
@@ -56,6 +54,8 @@
   once at most. A `store(n)` that's followed at once by that value's only `load(n)` is left out with
   it, and so is each such pair that this brings together. The other instructions keep their order
   and their register numbers.
+- A store and its load stay if the register is loaded again before the next store to it. That goes
+  by the instructions alone, and not by whether an older value there happens to be equal.
 - A machine gets that shorter code if it has every register that the code names, even with fewer
   than are enough. Any other machine is refused, with the number that's enough, which may be more
   than the code takes.
@@ -65,6 +65,9 @@
 - A store takes one value from the stack, which counts toward the inputs.
 - Code that loads a register before any store to it is refused at the first such load, even if the
   value is never used. That's checked before any memory is taken for its inputs.
-- Counting the inputs doesn't refuse such a load, which pushes one value like any other.
+- Counting the inputs or the values doesn't refuse such a load, which pushes one value like any
+  other.
+- Values are counted between instructions. Any room that an operation needs while it runs, such as a
+  word for its body, isn't counted.
 - `Instruction` and `Problem` have no cases for registers, since a new case would stop a program's
   `match` from building. Code with registers has a type and calls of its own.
