@@ -15,6 +15,7 @@ import ./steps/emitting
 import ./steps/flattening
 import ./steps/planning
 import ./steps/printing
+import ./steps/reaching
 import ./steps/tidying
 
 // How many values an operation pops and pushes.
@@ -52,22 +53,7 @@ pub fn inputs_needed<Op: Operation>(code: [Instruction<Op>]) -> Int {
   claim result >= 0
   claim every count in 0..Int.max_value() { (run(code, count) is not none) == (count >= result) }
 
-  var reach = Reach {}
-  for at, instruction in code {
-    invariant 0 <= reach.inputs <= at * (1 << 57) and 0 <= reach.height <= at * (1 << 58)
-    invariant every count in 0..Int.max_value() {
-      if run(code[..at], count) is some(state) {
-        count >= reach.inputs and state.values.size == count - reach.inputs + reach.height
-      } else {
-        count < reach.inputs
-      }
-    }
-
-    (takes, gives) = stack_effect(instruction)
-    reach.add(takes, gives)
-  }
-
-  reach.input_count()
+  reaching.reach_of(code).input_count()
 }
 
 // The same, for code with registers. It doesn't check that a register is stored before it's loaded.
@@ -79,61 +65,7 @@ pub fn machine_inputs_needed<Op: Operation>(code: [MachineInstruction<Op>]) -> I
     }
   }
 
-  var reach = Reach {}
-  for at, instruction in code {
-    invariant if stores_before_loading(code) {
-      every count in 0..Int.max_value() {
-        if run_machine_on(code[..at], meaning.inputs<Op>(count)) is some(state) {
-          count >= reach.inputs
-            and state.stack.values.size == count - reach.inputs + reach.height
-            and every register: Size {
-              state.registers.has(register) == stores_to(code[..at], register)
-            }
-        } else {
-          count < reach.inputs
-        }
-      }
-    }
-
-    (takes, gives) = match instruction {
-      :plain(plain) => stack_effect(plain)
-      :store(_) => (1, 0)
-      :load(_) => (0, 1)
-    }
-
-    reach.add(takes, gives)
-  }
-
-  reach.input_count()
-}
-
-// How many inputs some instructions reach for, and how many values they leave in their place. Each
-// instruction's counts fit in an Int, but their sums may not.
-type Reach { inputs: i128 = 0, height: i128 = 0 }
-
-inline fn Reach.add(edit self, takes: Int, gives: Int) {
-  if @height < takes {
-    @inputs += takes - @height
-    @height = takes
-  }
-
-  @height += gives - takes
-}
-
-inline fn Reach.input_count(self) -> Int { Int(min(@inputs, Int.max_value())) }
-
-// Returns how many values an instruction reaches, and how many it leaves in their place.
-fn stack_effect<Op: Operation>(instruction: Instruction<Op>) -> (Int, Int) {
-  match instruction {
-    :apply(op) => (op.signature().takes, op.signature().gives)
-    :drop => (1, 0)
-    :dup => (1, 2)
-    :over => (2, 3)
-    :swap => (2, 2)
-    :rot => (3, 3)
-    :pick(depth) => (depth + 1, depth + 2)
-    :roll(depth) => (depth + 1, depth + 1)
-  }
+  reaching.machine_reach_of(code).input_count()
 }
 
 pub type Expression<Op: Operation> =
