@@ -42,9 +42,11 @@ declare side effects for one that reads something that can change, or whose fail
 | `to_trees(code)` | Returns the number of inputs, some statements, and an expression for each value that's left on the stack. |
 | `to_code(trees)` | Returns stack code, or fails with `InvalidTrees`, which says where and why. |
 | `inputs_needed(code)` | Returns just the number of inputs. |
+| `values_held(code)` | Returns the most values that the code has on the stack at once. |
 | `to_machine_code(trees, machine)` | Returns code that your machine can run, or fails with `InvalidTrees` or `TooFewRegisters`. |
 | `machine_code_to_trees(code)` | Is `to_trees` for code with registers. It may fail with `LoadBeforeStore`. |
 | `machine_inputs_needed(code)` | Is `inputs_needed` for code with registers. It doesn't check the loads. |
+| `machine_values_held(code)` | Is `values_held` for code with registers, which don't count. Nor does it check the loads. |
 
 Code is a list of `apply(op)`, `drop`, `dup`, `over`, `swap`, `rot`, `pick(n)` and `roll(n)`.
 `to_code` may use any of them, even if the original didn't. Trees are plain data, which you can
@@ -124,6 +126,48 @@ If it can't, `TooFewRegisters` tells you how many are enough.
 
 `machine_code_to_trees` takes a `max_nesting` too. Stores and loads vanish as shuffles do. Code that
 loads a register before any store to it is refused, with the register and the load's position.
+
+## Check that code fits your stack
+**New code may need a deeper stack than the old,** with registers or without, and a `Machine` doesn't
+say how deep its stack is. So if yours is small, check the code before you run it:
+
+```stet
+import vm/stacktrees { Instruction, Operation, Signature }
+
+type Op = number(Int) | sub
+
+Op is Operation {
+  fn signature(self) -> Signature { Signature { takes: if self is :sub { 2 } else { 0 }, gives: 1 } }
+}
+
+const levels = 4
+
+fn main() {
+  // 1 2 swap - 3 swap - 4 swap - 5 swap -
+  var code: List<Instruction<Op>> = [:apply(:number(1))]
+  for n in 2..=5 { code.extend([:apply(:number(n)), :swap, :apply(:sub)]) }
+  Console.print("the old code holds {stacktrees.values_held(code)}")
+
+  for max_nesting in [stacktrees.deepest_nesting, 1] {
+    again = stacktrees.to_code(stacktrees.to_trees(code, max_nesting))
+    held = stacktrees.values_held(again)
+    Console.print("nested up to {max_nesting} deep, it holds {held}, and fits: {held <= levels}")
+  }
+}
+```
+```text
+the old code holds 2
+nested up to 1000 deep, it holds 5, and fits: false
+nested up to 1 deep, it holds 2, and fits: true
+```
+
+A lower `max_nesting` helps here, but not always, so check its code too.
+
+`values_held` starts the code on just the inputs that it needs, and takes the most values on the
+stack, at the start or after any instruction. Add one for each value that you have below those.
+New code may need fewer inputs than its trees have, and then the others are among the values below.
+Like `inputs_needed`, it takes no memory for the values, refuses nothing, and returns the largest
+Int if the count is larger.
 
 ## Demo
 demo/main.stet is a small calculator language, whose numbers are operations too.

@@ -68,6 +68,17 @@ pub fn machine_inputs_needed<Op: Operation>(code: [MachineInstruction<Op>]) -> I
   reaching.machine_reach_of(code).input_count()
 }
 
+// Returns the most values that are on the stack, at the start or after any instruction, when the
+// code starts on just the inputs that it needs. Returns the largest Int if it's more than that.
+pub fn values_held<Op: Operation>(code: [Instruction<Op>]) -> Int {
+  reaching.reach_of(code).value_count()
+}
+
+// The same, for code with registers, which don't count. It doesn't check the loads either.
+pub fn machine_values_held<Op: Operation>(code: [MachineInstruction<Op>]) -> Int {
+  reaching.machine_reach_of(code).value_count()
+}
+
 pub type Expression<Op: Operation> =
   | input(Size)  // Input 0 is the deepest on the stack.
   | temporary(Size)

@@ -2,11 +2,14 @@
 import ../meaning { run, run_machine_on, stores_before_loading, stores_to }
 import ../stacktrees { Instruction, MachineInstruction, Operation }
 
-// How many inputs some instructions reach for, and how many values they leave in their place. Each
-// instruction's counts fit in an Int, but their sums may not.
-pub data Reach { inputs: i128 = 0, height: i128 = 0 }
+// How many inputs some instructions reach for, how many values they leave in their place, and the
+// most that they hold when they start on just those inputs. Each instruction's counts fit in an
+// Int, but their sums may not.
+pub data Reach { inputs: i128 = 0, height: i128 = 0, peak: i128 = 0 }
 
 pub inline fn Reach.input_count(self) -> Int { Int(min(@inputs, Int.max_value())) }
+
+pub inline fn Reach.value_count(self) -> Int { Int(min(@peak, Int.max_value())) }
 
 pub fn reach_of<Op: Operation>(code: [Instruction<Op>]) -> Reach {
   claim result.is_of(code)
@@ -46,11 +49,14 @@ pub fn machine_reach_of<Op: Operation>(code: [MachineInstruction<Op>]) -> Reach 
 
 inline fn Reach.add(edit self, takes: Int, gives: Int) {
   if @height < takes {
+    // These inputs have been there from the start, below all that was held so far.
     @inputs += takes - @height
+    @peak += takes - @height
     @height = takes
   }
 
   @height += gives - takes
+  @peak = max(@peak, @height)
 }
 
 // Returns how many values an instruction reaches, and how many it leaves in their place.

@@ -28,7 +28,7 @@ test "code runs on the inputs that it's said to need, and not on fewer" (sketche
   }
 }
 
-fn many_calls(takes: Size, gives: Size) -> Code {
+pub fn many_calls(takes: Size, gives: Size) -> Code {
   List.filled(200, :apply(Word { name: "huge", shape: Signature { takes, gives } }))
 }
 
