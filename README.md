@@ -181,6 +181,8 @@ meaning.stet defines what code and trees do, and the claims are in stacktrees.st
 - **Inputs.** Code runs on `inputs_needed` values or more, and runs out of values on any fewer. Its
   trees expect that many. `inputs_needed` always ends and never panics. If the count is too large
   for an Int, it returns the largest Int.
+- **Values held.** Started on just its inputs, code fits a stack with room for `values_held` values,
+  and overflows any smaller one. That call ends, never panics and stops at the largest Int too.
 - **To trees.** The trees are well formed, and give the stack that the code leaves. They have the
   same side effects, each once, in the same order and with the same arguments. They're nested no
   deeper than `max_nesting`.
@@ -205,8 +207,8 @@ meaning.stet defines what code and trees do, and the claims are in stacktrees.st
   the same trees.
 - **From a machine.** `machine_code_to_trees` refuses just the code that loads a register before any
   store to it, and points to the first such load. For all other code, the rules above on inputs,
-  trees and computing once hold with registers too. `machine_inputs_needed` ends and never panics on
-  any code.
+  values held, trees and computing once hold with registers too. `machine_inputs_needed` and
+  `machine_values_held` end and never panic on any code.
 - **From one machine to another.** Trees from `machine_code_to_trees` are never refused as invalid.
   They may be refused for too few registers, even on the machine that the code came from. Otherwise
   the new code leaves the same stack as the old, after the same side effects, and calls no operation
@@ -238,6 +240,7 @@ programs, trees and machines. They check the rules above again, and these:
 - Every name is used, names are numbered in order, an input gets none, and an unused operation
   without side effects is left out.
 - A refusal points to the first statement that's wrong.
+- `machine_values_held` is right for code that loads a register too soon, as if it held a value.
 - A printed expression reads back as itself, if its operations' names are letters and digits.
 - Code with registers gives the same trees, names and all, as it does with shuffles in their place.
 - Code with registers is exactly what a plain version gets by writing every store and load, and then

@@ -90,6 +90,18 @@ pub spec fn rolled<Op: Operation>(state: State<Op>, depth: Int) -> State<Op>? {
   State { ..state, values: state.values.without(at) + [state.values[at]] }
 }
 
+// The code runs, and the stack never has more than `room` values, at the start or after any
+// instruction.
+pub spec fn runs_within<Op: Operation>(
+  code: [Instruction<Op>],
+  input_count: Int,
+  room: Int,
+) -> Bool {
+  run(code, input_count) is some(state)
+    and state.values.size <= room
+    and (code.size == 0 or runs_within(code[..code.size - 1], input_count, room))
+}
+
 // Code with registers, which start empty. Each function returns none if the stack is too short, or
 // if an empty register is loaded.
 
@@ -134,6 +146,17 @@ pub spec fn machine_stepped<Op: Operation>(
       stack: State { ..stack, values: stack.values + [try state.registers.get(register)] },
     }
   }
+}
+
+// Registers take none of the room.
+pub spec fn machine_runs_within<Op: Operation>(
+  code: [MachineInstruction<Op>],
+  input_count: Int,
+  room: Int,
+) -> Bool {
+  run_machine(code, input_count) is some(state)
+    and state.values.size <= room
+    and (code.size == 0 or machine_runs_within(code[..code.size - 1], input_count, room))
 }
 
 // Every load in the code comes after a store to the same register.

@@ -29,6 +29,13 @@ pub fn inputs_needed(code: [Instruction<AnyOp>]) -> Int {
   stacktrees.inputs_needed(code)
 }
 
+pub fn values_held(code: [Instruction<AnyOp>]) -> Int {
+  claim never panics
+  claim terminates
+
+  stacktrees.values_held(code)
+}
+
 pub fn to_trees(code: [Instruction<AnyOp>], max_nesting: Nesting) -> Trees<AnyOp> {
   // Only a count or the stack can overflow.
   claim never panics except [sizes.too_many_values, "deep recursion"]
@@ -49,6 +56,13 @@ pub fn machine_inputs_needed(code: [MachineInstruction<AnyOp>]) -> Int {
   claim terminates
 
   stacktrees.machine_inputs_needed(code)
+}
+
+pub fn machine_values_held(code: [MachineInstruction<AnyOp>]) -> Int {
+  claim never panics
+  claim terminates
+
+  stacktrees.machine_values_held(code)
 }
 
 pub fn machine_code_to_trees(

@@ -5,8 +5,8 @@ pub module
 
 import ./meaning {
   as_machine_code, can_run, enough_registers, evaluate, full_length, has_no_needless_pair,
-  is_first_fault, is_nested_within, run, run_machine, run_machine_on, stores_before_loading,
-  stores_to, times, work_of_code, work_of_machine_code, work_of_trees,
+  is_first_fault, is_nested_within, machine_runs_within, run, run_machine, runs_within,
+  stores_before_loading, stores_to, times, work_of_code, work_of_machine_code, work_of_trees,
 }
 import ./steps/allocating
 import ./steps/building
@@ -71,11 +71,24 @@ pub fn machine_inputs_needed<Op: Operation>(code: [MachineInstruction<Op>]) -> I
 // Returns the most values that are on the stack, at the start or after any instruction, when the
 // code starts on just the inputs that it needs. Returns the largest Int if it's more than that.
 pub fn values_held<Op: Operation>(code: [Instruction<Op>]) -> Int {
+  // The code fits a stack with room for that many values or more, and overflows any smaller one.
+  claim result >= 0
+  claim every room in 0..Int.max_value() {
+    runs_within(code, inputs_needed(code), room) == (room >= result)
+  }
+
   reaching.reach_of(code).value_count()
 }
 
 // The same, for code with registers, which don't count. It doesn't check the loads either.
 pub fn machine_values_held<Op: Operation>(code: [MachineInstruction<Op>]) -> Int {
+  claim result >= 0
+  claim if stores_before_loading(code) {
+    every room in 0..Int.max_value() {
+      machine_runs_within(code, machine_inputs_needed(code), room) == (room >= result)
+    }
+  }
+
   reaching.machine_reach_of(code).value_count()
 }
 

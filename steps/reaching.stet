@@ -1,5 +1,7 @@
 // Follows the height of the stack through some code, without keeping any of its values.
-import ../meaning { run, run_machine_on, stores_before_loading, stores_to }
+import ../meaning {
+  machine_runs_within, run, run_machine_on, runs_within, stores_before_loading, stores_to,
+}
 import ../stacktrees { Instruction, MachineInstruction, Operation }
 
 // How many inputs some instructions reach for, how many values they leave in their place, and the
@@ -12,11 +14,11 @@ pub inline fn Reach.input_count(self) -> Int { Int(min(@inputs, Int.max_value())
 pub inline fn Reach.value_count(self) -> Int { Int(min(@peak, Int.max_value())) }
 
 pub fn reach_of<Op: Operation>(code: [Instruction<Op>]) -> Reach {
-  claim result.is_of(code)
+  claim result.is_bounded(code.size) and result.is_of(code)
 
   var reach = Reach {}
   for at, instruction in code {
-    invariant 0 <= reach.inputs <= at * (1 << 57) and 0 <= reach.height <= at * (1 << 58)
+    invariant reach.is_bounded(at)
     invariant reach.is_of(code[..at])
 
     (takes, gives) = stack_effect(instruction)
@@ -27,12 +29,12 @@ pub fn reach_of<Op: Operation>(code: [Instruction<Op>]) -> Reach {
 }
 
 pub fn machine_reach_of<Op: Operation>(code: [MachineInstruction<Op>]) -> Reach {
-  claim result.inputs >= 0
+  claim result.is_bounded(code.size)
   claim if stores_before_loading(code) { result.is_of_machine_code(code) }
 
   var reach = Reach {}
   for at, instruction in code {
-    invariant 0 <= reach.inputs <= at * (1 << 57) and 0 <= reach.height <= at * (1 << 58)
+    invariant reach.is_bounded(at)
     invariant if stores_before_loading(code) { reach.is_of_machine_code(code[..at]) }
 
     (takes, gives) = match instruction {
@@ -73,11 +75,20 @@ fn stack_effect<Op: Operation>(instruction: Instruction<Op>) -> (Int, Int) {
   }
 }
 
-// The code runs on any stack that has these inputs, and on no other.
+// No instruction reaches for more than 2^57 values, or leaves more than 2^58.
+pub spec fn Reach.is_bounded(self, instruction_count: Int) -> Bool {
+  0 <= @inputs <= instruction_count * (1 << 57)
+    and 0 <= @height <= instruction_count * (1 << 58)
+    and max(@inputs, @height) <= @peak <= instruction_count * (1 << 59)
+}
+
+// The code runs on any stack that has these inputs, and on no other. Values below them take room.
 pub spec fn Reach.is_of<Op: Operation>(self, code: [Instruction<Op>]) -> Bool {
-  @inputs >= 0 and every count in 0..Int.max_value() {
+  every count in 0..=Int.max_value() {
     if run(code, count) is some(state) {
-      count >= @inputs and state.values.size == count - @inputs + @height
+      count >= @inputs and state.values.size == count - @inputs + @height and every room: Int {
+        runs_within(code, count, room) == (room >= count - @inputs + @peak)
+      }
     } else {
       count < @inputs
     }
@@ -85,10 +96,13 @@ pub spec fn Reach.is_of<Op: Operation>(self, code: [Instruction<Op>]) -> Bool {
 }
 
 pub spec fn Reach.is_of_machine_code<Op: Operation>(self, code: [MachineInstruction<Op>]) -> Bool {
-  every count in 0..Int.max_value() {
+  every count in 0..=Int.max_value() {
     if run_machine_on(code, meaning.inputs<Op>(count)) is some(state) {
       count >= @inputs
         and state.stack.values.size == count - @inputs + @height
+        and (every room: Int {
+          machine_runs_within(code, count, room) == (room >= count - @inputs + @peak)
+        })
         and every register: Size { state.registers.has(register) == stores_to(code, register) }
     } else {
       count < @inputs
