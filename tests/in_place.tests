@@ -1,0 +1,32 @@
+// Inputs that begin the results in order are left where they lie.
+import stacktrees { Expression, Machine, Trees, to_code, to_machine_code, to_trees }
+import ./to_registers { bare, code_for }
+import ./words { Word, call, parse, parse_with_registers }
+
+fn returning(input_count: Size, results: [Expression<Word>]) -> Trees<Word> {
+  Trees { input_count, statements: [], results: copy results }
+}
+
+test "code that only copies its deepest inputs comes back as it was" {
+  code = parse(each("over", "pick:9 add", "over over add", "over swap sub"))
+  expect to_code(to_trees(code)) == code
+}
+
+test "so a machine needs only the shuffle that makes the copy" {
+  expect code_for("over", Machine { has_over: true }) == parse_with_registers("over")
+  expect code_for("pick:9 add", Machine { deepest_pick: 9 }) == parse_with_registers("pick:9 add")
+}
+
+test "only the inputs that begin the results in order stay" {
+  expect to_code(returning(1, [:input(0), call("1"), :input(0)])) == parse("1 over")
+  expect to_code(returning(4, [:input(0), :input(1), :input(3), :input(2)])) == parse("swap")
+  expect to_code(returning(4, [:input(1), :input(2), :input(3), :input(0)])) == parse("roll:3")
+}
+
+test "code with registers still stores them" {
+  trees = returning(2, [:input(0), call("add", [:input(1), :input(0)])])
+  expect to_machine_code(trees, bare(2))
+    == parse_with_registers("store:0 store:1 load:1 load:0 load:1 add")
+  expect to_machine_code(trees, Machine { has_over: true, register_count: 2 })
+    == parse_with_registers("over add")
+}
