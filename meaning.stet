@@ -102,6 +102,30 @@ pub spec fn runs_within<Op: Operation>(
     and (code.size == 0 or runs_within(code[..code.size - 1], input_count, room))
 }
 
+// No instruction moves or takes any of the deepest `count` values, though it may copy one.
+pub spec fn leaves_in_place<Op: Operation>(
+  code: [Instruction<Op>],
+  input_count: Int,
+  count: Int,
+) -> Bool {
+  every at, instruction in code {
+    run(code[..at], input_count) is some(state)
+      and count + moved_by(instruction) <= state.values.size
+  }
+}
+
+// How many values an instruction moves or takes, counting from the top.
+pub spec fn moved_by<Op: Operation>(instruction: Instruction<Op>) -> Int {
+  match instruction {
+    :apply(op) => op.signature().takes
+    :dup | :over | :pick(_) => 0
+    :drop => 1
+    :swap => 2
+    :rot => 3
+    :roll(depth) => depth + 1
+  }
+}
+
 // Code with registers, which start empty. Each function returns none if the stack is too short, or
 // if an empty register is loaded.
 
@@ -309,6 +333,12 @@ pub spec fn evaluate_each<Op: Operation>(
   last = try evaluate_one(expressions[expressions.size - 1], scope, before.effects)
   if last.values.size != 1 { return none }
   State { ..last, values: before.values + last.values }
+}
+
+// The first `count` expressions are in0, then in1, and so on.
+pub spec fn begins_with_inputs<Op: Operation>(expressions: [Expression<Op>], count: Int) -> Bool {
+  0 <= count <= expressions.size
+    and every at in 0..count { expressions[at] is :input(number) and number == at }
 }
 
 // No more than `limit` calls enclose one another. A call without arguments doesn't count.

@@ -4,9 +4,10 @@
 pub module
 
 import ./meaning {
-  as_machine_code, can_run, enough_registers, evaluate, full_length, has_no_needless_pair,
-  is_first_fault, is_nested_within, machine_runs_within, run, run_machine, runs_within,
-  stores_before_loading, stores_to, times, work_of_code, work_of_machine_code, work_of_trees,
+  as_machine_code, begins_with_inputs, can_run, enough_registers, evaluate, full_length,
+  has_no_needless_pair, is_first_fault, is_nested_within, leaves_in_place, machine_runs_within, run,
+  run_machine, runs_within, stores_before_loading, stores_to, times, work_of_code,
+  work_of_machine_code, work_of_trees,
 }
 import ./steps/allocating
 import ./steps/building
@@ -192,6 +193,15 @@ pub fn to_code<Op: Operation>(trees: Trees<Op>) -> List<Instruction<Op>> fails I
 
   // It calls just the operations that the trees call, in their order, so it computes nothing twice.
   claim if succeeds { identical(work_of_code(result), work_of_trees(trees)) }
+
+  // It never moves the inputs that begin the results in order.
+  claim if succeeds {
+    every count: Size {
+      if begins_with_inputs(trees.results, count) {
+        leaves_in_place(result, trees.input_count, count)
+      }
+    }
+  }
 
   tidying.tidy(emitting.code_of(flattening.flatten(trees)), proof_only(trees.input_count))
 }

@@ -1,7 +1,9 @@
 // Inputs that begin the results in order are left where they lie.
 import stacktrees { Expression, Machine, Trees, to_code, to_machine_code, to_trees }
+import ./hand_built { Move, written }
+import ./machine { evaluate, run, sample_inputs }
 import ./to_registers { bare, code_for }
-import ./words { Word, call, parse, parse_with_registers }
+import ./words { Few, Word, call, parse, parse_with_registers }
 
 fn returning(input_count: Size, results: [Expression<Word>]) -> Trees<Word> {
   Trees { input_count, statements: [], results: copy results }
@@ -29,4 +31,23 @@ test "code with registers still stores them" {
     == parse_with_registers("store:0 store:1 load:1 load:0 load:1 add")
   expect to_machine_code(trees, Machine { has_over: true, register_count: 2 })
     == parse_with_registers("over add")
+}
+
+test "no instruction moves an input that's in place, whatever else uses it" (
+  input_count: Few,
+  moves: List<Move>,
+  wanted_count: Few,
+) {
+  kept_count = min(wanted_count, input_count)
+  var trees = written(input_count, moves)
+  trees.results = List.filled_by(kept_count, at => Expression<Word>.input(at)) + trees.results
+  code = to_code(trees)
+  inputs = sample_inputs(input_count)
+  expect run(code, inputs) == evaluate(trees, inputs)
+
+  // Any instruction but a copy has to run without those inputs, on just the values above them.
+  for at, instruction in code {
+    if instruction is :dup | :over | :pick(_) { continue }
+    expect run([instruction], run(code[..at], inputs).stack[kept_count..]) succeeds
+  }
 }
