@@ -27,6 +27,7 @@ None.
 13. Trees that would get code for a machine with every store and load left in still get code for it.
 14. Code fits a stack with room for the number of values that I'm told, and overflows any smaller
     one.
+15. Plain code never moves the inputs that begin the results in order.
 
 ## Other rules
 - "Out of order" means the order of side effects. An operation without any may move, so
@@ -44,6 +45,8 @@ None.
 - `to_code` refuses calls that are nested more than 1,000 deep. Deeper trees can still be printed,
   but comparing ones that are far deeper by `==` can overflow the stack.
 - The code from `to_code` may need fewer inputs than the original: `swap swap` comes back empty.
+- An input only stays in place if the result is written as that input. A hand-built `t0 = in0` and
+  `return t0` doesn't count.
 - A constant is printed without parentheses, unless it would look like a temporary or an input. So a
   variable that's called `t0` or `in0` is printed as `t0()` or `in0()`.
 - Trees that `to_code` refuses are refused for the same reason on every machine, before its

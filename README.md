@@ -52,6 +52,9 @@ Code is a list of `apply(op)`, `drop`, `dup`, `over`, `swap`, `rot`, `pick(n)` a
 `to_code` may use any of them, even if the original didn't. Trees are plain data, which you can
 walk, change or build yourself. `in0` is the deepest input. stacktrees.stet describes each type.
 
+Where the results begin with `in0`, then `in1` and so on, `to_code` leaves those inputs where they
+lie, and any other use of one takes a copy. So `over` and `pick(9) add` come back as they were.
+
 A value gets a name only if:
 - it's used more than once,
 - its operation gives several results,
@@ -191,6 +194,8 @@ meaning.stet defines what code and trees do, and the claims are in stacktrees.st
 - **To code.** `to_code` accepts all trees that are well formed and nested at most 1,000 deep,
   however they were built, and refuses all others. Its code leaves the same stack after the same
   side effects, and calls just the operations that the trees call, in their order.
+- **Inputs in place.** No instruction from `to_code` moves, drops or takes an input that begins the
+  results in order.
 - **Round trip.** `to_code` accepts whatever `to_trees` returns. The new code leaves the same stack
   as the old, after the same side effects, and calls no operation more often. Any spare values below
   the inputs are left alone.

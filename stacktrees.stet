@@ -181,7 +181,8 @@ pub fn machine_code_to_trees<Op: Operation>(
 pub data LoadBeforeStore { register: Size, position: Size }
 
 // Returns stack code that does what the trees do. It keeps inputs and temporaries on the stack, so
-// it may use any of the shuffles.
+// it may use any of the shuffles. Where the results begin with in0, then in1 and so on, it leaves
+// those inputs where they lie, and any other use of one takes a copy.
 pub fn to_code<Op: Operation>(trees: Trees<Op>) -> List<Instruction<Op>> fails InvalidTrees {
   // It refuses trees that are malformed or too deep, and no others.
   claim succeeds == (evaluate(trees) is not none and is_nested_within(trees, deepest_nesting))
@@ -203,7 +204,13 @@ pub fn to_code<Op: Operation>(trees: Trees<Op>) -> List<Instruction<Op>> fails I
     }
   }
 
-  tidying.tidy(emitting.code_of(flattening.flatten(trees)), proof_only(trees.input_count))
+  kept_count = flattening.inputs_in_place(trees)
+  code = emitting.code_of(flattening.flatten(trees, kept_count), kept_count)
+  prove every count: Size {
+    if begins_with_inputs(trees.results, count) { count <= kept_count }
+  }
+
+  tidying.tidy(code, proof_only(trees.input_count))
 }
 
 // What a machine can run, besides your operations and `drop`. A shuffle counts only as it's

@@ -1,14 +1,18 @@
 // Turns flattened trees into stack code. The slots are kept on the stack, in order, below the
-// operands. A load copies its slot to the top, except for the last one, which moves it there.
-import ../meaning { State, run, work_of_code }
+// operands. A load copies its slot to the top, except for the last one, which moves it there. The
+// first few inputs may be kept, and then they never move, and are still there at the end.
+import ../meaning { State, leaves_in_place, run, work_of_code }
 import ../stacktrees { Instruction, Operation }
-import ./flattening { Flat, Frame, after_step, loads_of, run_steps, work_of_steps }
+import ./flattening { Flat, Frame, above_inputs, after_step, loads_of, run_steps, work_of_steps }
 import ./sizes { to_size }
-import ./slots { Positions, held, held_after_removal, held_after_store, held_at, none_held }
+import ./slots {
+  Positions, held, held_after_removal, held_after_store, held_at, only_first_held, first_stay,
+}
 
 type Emitter<Op: Operation> {
   code: List<Instruction<Op>> = [],
   loads_left: List<Size>,
+  kept_count: Size,
   positions: Positions,
   stored_count: Size = 0,  // How many slots have been given their values.
   held_count: Size = 0,    // How many of those are still on the stack.
@@ -16,13 +20,19 @@ type Emitter<Op: Operation> {
   input_count: ProofOnly<Size>,
 }
 
-pub fn code_of<Op: Operation>(flat: Flat<Op>) -> List<Instruction<Op>> {
-  proved require flat.is_sound()
-  claim identical(run(result, flat.input_count), some(flat.frame().operands))
+pub fn code_of<Op: Operation>(flat: Flat<Op>, kept_count: Size) -> List<Instruction<Op>> {
+  proved require flat.is_sound() and kept_count <= flat.input_count
+  claim identical(
+    run(result, flat.input_count),
+    some(above_inputs(kept_count, flat.frame().operands)),
+  )
+
+  claim leaves_in_place(result, flat.input_count, kept_count)
   claim identical(work_of_code(result), work_of_steps(flat.steps))
 
   var emitter = Emitter<Op> {
     loads_left: flat.loads,
+    kept_count,
     positions: Positions.new(flat.loads.size),
     operand_count: flat.input_count,
     input_count: proof_only(flat.input_count),
@@ -30,6 +40,7 @@ pub fn code_of<Op: Operation>(flat: Flat<Op>) -> List<Instruction<Op>> {
 
   for at, step in flat.steps {
     invariant emitter.input_count == flat.input_count and emitter.loads_left.size == flat.loads.size
+    invariant emitter.kept_count == kept_count
     invariant run_steps(flat.steps[..at], flat.input_count) is some(frame)
       and emitter.reaches(frame)
       and emitter.holds_only_needed()
@@ -40,6 +51,7 @@ pub fn code_of<Op: Operation>(flat: Flat<Op>) -> List<Instruction<Op>> {
     invariant identical(work_of_code(emitter.code), work_of_steps(flat.steps[..at]))
 
     proof a_start_runs(flat.steps, flat.input_count, at + 1)
+    proof inputs_are_stored_first(flat.steps[..at], flat.input_count)
     spec frame = run_steps(flat.steps[..at], flat.input_count) else flat.frame()
     match step {
       :load(slot) => emitter.load(slot, proof_only(frame))
@@ -48,13 +60,20 @@ pub fn code_of<Op: Operation>(flat: Flat<Op>) -> List<Instruction<Op>> {
     }
   }
 
-  proof none_held(flat.frame().slots, emitter.positions.is_removed, emitter.stored_count)
+  proof inputs_are_stored_first(flat.steps, flat.input_count)
+  proof only_first_held(
+    flat.frame().slots,
+    emitter.positions.is_removed,
+    emitter.stored_count,
+    kept_count,
+  )
   take emitter.code
 }
 
 // In each of these methods, `frame` is where the steps so far have got to.
 fn Emitter.load(edit self, slot: Size, frame: ProofOnly<Frame<Op>>) {
   proved require @reaches(frame) and @holds_only_needed() and slot < frame.slots.size
+  proved require @kept_count <= @stored_count
   claim after_step(frame, :load(slot)) is some(next) and @reaches(next) and @holds_only_needed()
   claim @loads_left == (old @loads_left).with_item_at(slot, (old @loads_left)[slot] - 1)
   claim @input_count == old @input_count
@@ -62,7 +81,7 @@ fn Emitter.load(edit self, slot: Size, frame: ProofOnly<Frame<Op>>) {
 
   @loads_left[slot] -= 1
   proof held_at(frame.slots, @positions.is_removed, @stored_count, slot)
-  if @loads_left[slot] > 0 {
+  if @is_needed(slot) {
     @code.push(:pick(@depth_of(slot)))
     @operand_count = to_size(@operand_count + 1)
   } else {
@@ -72,10 +91,12 @@ fn Emitter.load(edit self, slot: Size, frame: ProofOnly<Frame<Op>>) {
 
 fn Emitter.apply(edit self, op: Op, frame: ProofOnly<Frame<Op>>) {
   proved require @reaches(frame) and op.signature().takes <= @operand_count
+  proved require @kept_count <= @stored_count
   claim after_step(frame, :apply(op)) is some(next) and @reaches(next)
   claim identical(self, Emitter { ..old self, code: @code, operand_count: @operand_count })
   claim identical(work_of_code(@code), work_of_code(old @code) + [op])
 
+  proof first_stay(@positions.is_removed, @stored_count, @kept_count)
   @code.push(:apply(op))
   @operand_count = to_size(@operand_count - op.signature().takes + op.signature().gives)
 }
@@ -83,7 +104,7 @@ fn Emitter.apply(edit self, op: Op, frame: ProofOnly<Frame<Op>>) {
 // The operands are already where their slots belong, but those that nothing loads have to go.
 fn Emitter.store(edit self, frame: ProofOnly<Frame<Op>>) {
   proved require @reaches(frame) and @holds_only_needed()
-  proved require @stored_count + @operand_count <= @loads_left.size
+  proved require @kept_count <= @stored_count + @operand_count <= @loads_left.size
   spec next = after_step(frame, :store) else frame
   claim @reaches(next) and @holds_only_needed()
   claim @loads_left == old @loads_left and @input_count == old @input_count
@@ -98,11 +119,12 @@ fn Emitter.store(edit self, frame: ProofOnly<Frame<Op>>) {
     invariant @reaches(next) and @loads_left == old @loads_left and @input_count == old @input_count
     invariant identical(work_of_code(@code), work_of_code(old @code))
     invariant every other, is_removed in @positions.is_removed {
-      is_removed == ((other < first or slot <= other < @stored_count) and @loads_left[other] == 0)
+      is_removed == ((other < first or slot <= other < @stored_count) and not @is_needed(other))
     }
 
-    if @loads_left[slot] > 0 { continue }
+    if @is_needed(slot) { continue }
     @move_to_top(slot, proof_only(next))
+    proof first_stay(@positions.is_removed, @stored_count, @kept_count)
     @code.push(:drop)
     @operand_count -= 1
   }
@@ -110,7 +132,8 @@ fn Emitter.store(edit self, frame: ProofOnly<Frame<Op>>) {
 
 // Makes an operand of a slot, which then can't be loaded again.
 fn Emitter.move_to_top(edit self, slot: Size, frame: ProofOnly<Frame<Op>>) {
-  proved require @reaches(frame) and slot < frame.slots.size and not @positions.is_removed[slot]
+  proved require @reaches(frame) and @kept_count <= slot < frame.slots.size
+  proved require not @positions.is_removed[slot]
   claim after_step(frame, :load(slot)) is some(next) and @reaches(next)
   claim @positions.is_removed == (old @positions.is_removed).with_item_at(slot, true)
   claim @loads_left == old @loads_left and @input_count == old @input_count
@@ -118,10 +141,15 @@ fn Emitter.move_to_top(edit self, slot: Size, frame: ProofOnly<Frame<Op>>) {
 
   proof held_at(frame.slots, @positions.is_removed, @stored_count, slot)
   proof held_after_removal(frame.slots, @positions.is_removed, @stored_count, slot)
+  proof first_stay(@positions.is_removed, slot, @kept_count)
   @code.push(:roll(@depth_of(slot)))
   @positions.remove(slot)
   @held_count -= 1
   @operand_count = to_size(@operand_count + 1)
+}
+
+inline fn Emitter.is_needed(self, slot: Size) -> Bool {
+  slot < @kept_count or @loads_left[slot] > 0
 }
 
 inline fn Emitter.depth_of(self, slot: Size) -> Size {
@@ -129,23 +157,25 @@ inline fn Emitter.depth_of(self, slot: Size) -> Size {
 }
 
 // The code leaves the frame's slots on the stack, apart from the removed ones, and then its
-// operands.
+// operands. It hasn't moved those that are kept.
 spec fn Emitter.reaches(self, frame: Frame<Op>) -> Bool {
   is_removed = @positions.is_removed
   if not @stored_count == frame.slots.size <= is_removed.size == @loads_left.size { return false }
   below = held(frame.slots, is_removed, @stored_count)
   @held_count == below.size
     and @operand_count == frame.operands.values.size
+    and leaves_in_place(@code, @input_count, @kept_count)
+    and (every slot in 0..min(@kept_count, is_removed.size) { not is_removed[slot] })
     and identical(
       run(@code, @input_count),
       some(State { ..frame.operands, values: below + frame.operands.values }),
     )
 }
 
-// A slot has been removed exactly when it's been stored and won't be loaded again.
+// A slot has been removed exactly when it's been stored, isn't kept, and won't be loaded again.
 spec fn Emitter.holds_only_needed(self) -> Bool {
   every slot, is_removed in @positions.is_removed {
-    is_removed == (slot < @stored_count and @loads_left.get(slot) == 0)
+    is_removed == (@kept_count <= slot < @stored_count and @loads_left.get(slot) == 0)
   }
 }
 
@@ -162,4 +192,17 @@ pub proof fn a_start_runs<Op: Operation>(
   }
 
   if count < steps.size { a_start_runs(steps[..steps.size - 1], input_count, count) }
+}
+
+// Steps that begin with a store have the inputs in their first slots.
+proof fn inputs_are_stored_first<Op: Operation>(steps: [flattening.Step<Op>], input_count: Size) {
+  decreases steps.size
+  claim if steps.first() is some(:store) and run_steps(steps, input_count) is some(frame) {
+    input_count <= frame.slots.size
+      and identical(frame.slots[..input_count], meaning.inputs<Op>(input_count))
+  }
+
+  if steps.size > 0 {
+    inputs_are_stored_first(steps[..steps.size - 1], input_count)
+  }
 }

@@ -1,9 +1,9 @@
 // Checks trees, and lists their steps in the order that they're evaluated.
 import ../meaning {
-  Name, Scope, State, Value, after_statements, applied, empty_scope, enough_registers, evaluate,
-  evaluate_each, evaluate_one, fits, is_nested_within, most_needed, name_of, names_after, uses_from,
-  uses_in_each, uses_in_one, with_targets, work_of_each, work_of_one, work_of_statements,
-  work_of_trees,
+  Name, Scope, State, Value, after_statements, applied, begins_with_inputs, empty_scope,
+  enough_registers, evaluate, evaluate_each, evaluate_one, fits, is_nested_within, most_needed,
+  name_of, names_after, uses_from, uses_in_each, uses_in_one, with_targets, work_of_each,
+  work_of_one, work_of_statements, work_of_trees,
 }
 import ../stacktrees {
   Expression, InvalidTrees, Operation, Problem, Statement, Trees, deepest_nesting,
@@ -27,20 +27,42 @@ type Flattener<Op: Operation> {
   trees: ProofOnly<Trees<Op>>,
 }
 
-pub fn flatten<Op: Operation>(trees: Trees<Op>) -> Flat<Op> fails InvalidTrees {
+// Returns how many of the results are in0, then in1, and so on.
+pub fn inputs_in_place<Op: Operation>(trees: Trees<Op>) -> Size {
+  claim result <= trees.input_count and begins_with_inputs(trees.results, result)
+  claim result == trees.input_count or not begins_with_inputs(trees.results, result + 1)
+
+  var count: Size = 0
+  while count < trees.input_count
+      and trees.results.get(count) is some(:input(number))
+      and number == count {
+    invariant count <= trees.input_count and begins_with_inputs(trees.results, count)
+    decreases trees.input_count - count
+
+    count += 1
+  }
+
+  count
+}
+
+// The first `kept_count` results get no steps, since they're inputs that will stay where they lie.
+pub fn flatten<Op: Operation>(trees: Trees<Op>, kept_count: Size = 0) -> Flat<Op>
+    fails InvalidTrees {
+  proved require kept_count <= trees.input_count and begins_with_inputs(trees.results, kept_count)
   claim succeeds == (evaluate(trees) is not none and is_nested_within(trees, deepest_nesting))
   claim if succeeds {
     result.is_sound()
       and result.input_count == trees.input_count
-      and identical(evaluate(trees), some(result.frame().operands))
+      and identical(evaluate(trees), some(above_inputs(kept_count, result.frame().operands)))
   }
 
   claim if succeeds { identical(work_of_steps(result.steps), work_of_trees(trees)) }
   claim if succeeds {
-    most_waiting(result.steps, result.input_count, result.totals()) == enough_registers(trees)
+    most_waiting(result.steps, result.input_count, totals_of(trees)) == enough_registers(trees)
   }
 
-  claim if succeeds { identical(result.totals(), totals_of(trees)) }
+  claim if succeeds { not begins_with_inputs(trees.results, trees.input_count + 1) }
+  claim if succeeds and kept_count == 0 { identical(result.totals(), totals_of(trees)) }
 
   input_count = trees.input_count
   flat = Flat<Op> { input_count, steps: [:store], loads: List.filled(input_count, 0) }
@@ -82,11 +104,20 @@ pub fn flatten<Op: Operation>(trees: Trees<Op>) -> Flat<Op> fails InvalidTrees {
     )
   }
 
-  flattener.add_operands(trees.results, deepest_nesting) catch problem {
+  spec effects = flattener.operands().effects
+  proof inputs_come_first(trees.results, kept_count, flattener.scope, effects)
+  flattener.add_operands(trees.results[kept_count..], deepest_nesting) catch problem {
     fail InvalidTrees { statement: none, problem }
   }
 
-  prove identical(flattener.flat.totals(), totals_of(trees))
+  proof first_expressions_run(
+    trees.results,
+    flattener.scope,
+    effects,
+    min(input_count + 1, trees.results.size),
+  )
+
+  prove if kept_count == 0 { identical(flattener.flat.totals(), totals_of(trees)) }
   take flattener.flat
 }
 
@@ -289,10 +320,16 @@ pub spec fn Flat.frame(self) -> Frame<Op> {
     else Frame<Op> { slots: [], operands: State<Op> { values: [], effects: [] } }
 }
 
+// The state, with the first few inputs below its values.
+pub spec fn above_inputs<Op: Operation>(count: Int, state: State<Op>) -> State<Op> {
+  State { ..state, values: meaning.inputs<Op>(count) + state.values }
+}
+
 pub spec fn Flat.totals(self) -> [Int] { @loads.map(count => Int(count)) }
 
 pub spec fn Flat.is_sound(self) -> Bool {
   run_steps(@steps, @input_count) is some(frame)
+    and @steps.first() is some(:store)
     and frame.slots.size == @loads.size
     and (every step in @steps {
       if step is :load(slot) { slot < @loads.size }
@@ -363,6 +400,29 @@ spec fn Flattener.has_pushed(self, before: Flattener<Op>, state: State<Op>) -> B
     and @flat.loads.size == before.flat.loads.size
     and @most_waiting() == before.most_waiting()
     and identical(@operands(), State { ..state, values: before.operands().values + state.values })
+}
+
+// Leading inputs only put their own values below the rest, and do no work.
+proof fn inputs_come_first<Op: Operation>(
+  expressions: [Expression<Op>],
+  count: Int,
+  scope: Scope<Op>,
+  effects: [meaning.Call<Op>],
+) {
+  require count <= scope.input_count, begins_with_inputs(expressions, count)
+  decreases expressions.size
+  claim if evaluate_each(expressions[count..], scope, effects) is some(rest) {
+    identical(evaluate_each(expressions, scope, effects), some(above_inputs(count, rest)))
+  } else {
+    evaluate_each(expressions, scope, effects) is none
+  }
+
+  claim identical(work_of_each(expressions), work_of_each(expressions[count..]))
+
+  last = expressions.size - 1
+  if last >= 0 {
+    inputs_come_first(expressions[..last], min(count, last), scope, effects)
+  }
 }
 
 // If a whole list makes sense, so do its first few items. So it's right to stop at a bad one.

@@ -167,10 +167,24 @@ pub proof fn held_after_push<T: Exact>(values: [T], is_removed: [Bool], end: Int
   if end > 0 { held_after_push(values, is_removed, end - 1, value) }
 }
 
-pub proof fn none_held<T: Exact>(values: [T], is_removed: [Bool], end: Int) {
-  require 0 <= end <= values.size, end <= is_removed.size
-  require every slot in 0..end { is_removed[slot] }
-  claim held(values, is_removed, end).size == 0
+// If none of the first `count` slots is removed, each later one has at least that many below it.
+pub proof fn first_stay(is_removed: [Bool], end: Int, count: Int) {
+  require 0 <= count <= end <= is_removed.size, every slot in 0..count { not is_removed[slot] }
+  decreases end
+  claim end - removed_before(is_removed, end) >= count
+
+  if end > 0 { first_stay(is_removed, end - 1, min(count, end - 1)) }
+}
+
+pub proof fn only_first_held<T: Exact>(values: [T], is_removed: [Bool], end: Int, count: Int) {
+  require 0 <= count <= end <= values.size, end <= is_removed.size
+  require every slot in 0..end { is_removed[slot] == (slot >= count) }
+  decreases end
+  claim identical(held(values, is_removed, end), values[..count])
+
+  if end > 0 {
+    only_first_held(values, is_removed, end - 1, min(count, end - 1))
+  }
 }
 
 spec fn first_counted(at: Int) -> Int { at & (at + 1) }

@@ -1,5 +1,5 @@
 // Removes shuffles that cancel out, and gives the shallow ones their usual names.
-import ../meaning { State, run, stepped, work_of_code }
+import ../meaning { State, leaves_in_place, run, stepped, work_of_code }
 import ../stacktrees { Instruction, Operation }
 
 pub fn tidy<Op: Operation>(
@@ -11,6 +11,9 @@ pub fn tidy<Op: Operation>(
   }
 
   claim identical(work_of_code(result), work_of_code(code))
+  claim every count: Size {
+    if leaves_in_place(code, input_count, count) { leaves_in_place(result, input_count, count) }
+  }
 
   var out = List<Instruction<Op>>()
 
@@ -21,6 +24,10 @@ pub fn tidy<Op: Operation>(
     invariant identical(work_of_code(out), work_of_code(code[..at]))
     invariant if run(code[..at], input_count) is not none {
       identical(run(out, input_count), run(code[..at], input_count))
+    }
+
+    invariant every count: Size {
+      if leaves_in_place(code, input_count, count) { leaves_in_place(out, input_count, count) }
     }
 
     :roll(depth) = instruction else {

@@ -90,6 +90,12 @@ fn swap_the_last_of_many_inputs() {
   if elapsed > time_limit { panic("it took too long") }
 }
 
+fn copy_the_first_of_many_inputs() {
+  code: Code = [:pick(million), :apply(:add)]
+  convert("many inputs in place", code, 0)
+  if stacktrees.to_code(stacktrees.to_trees(code)) != code { panic("it moves its inputs") }
+}
+
 // These numbers differ only in their high bits, which a careless hash would ignore.
 fn open_huge_registers() {
   count = million / 2
@@ -124,6 +130,7 @@ fn main() {
 
   print_squares_with_one_register()
   swap_the_last_of_many_inputs()
+  copy_the_first_of_many_inputs()
   open_huge_registers()
   _ = convert_for_machine("many registers", repeated([:apply(:read), :dup], million), half)
   _ = convert_for_machine("a trillion to spare", [:roll(million)], million * million)
