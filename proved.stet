@@ -21,10 +21,16 @@ pub AnyOp is Shown {
   fn text(self) -> Text { "{@id}" }
 }
 
+// The call asks each of these operations for its signature once, and asks no others.
+spec fn asks_once_each(work: [AnyOp]) -> Bool {
+  every op: AnyOp { AnyOp.signature(op).calls.size == times(work, op) }
+}
+
 pub fn inputs_needed(code: [Instruction<AnyOp>]) -> Int {
   // It's safe to ask this about code that isn't trusted.
   claim never panics
   claim terminates
+  claim asks_once_each(work_of_code(code))
 
   stacktrees.inputs_needed(code)
 }
@@ -32,6 +38,7 @@ pub fn inputs_needed(code: [Instruction<AnyOp>]) -> Int {
 pub fn values_held(code: [Instruction<AnyOp>]) -> Int {
   claim never panics
   claim terminates
+  claim asks_once_each(work_of_code(code))
 
   stacktrees.values_held(code)
 }
@@ -40,6 +47,7 @@ pub fn to_trees(code: [Instruction<AnyOp>], max_nesting: Nesting) -> Trees<AnyOp
   // Only a count or the stack can overflow.
   claim never panics except [sizes.too_many_values, "deep recursion"]
   claim terminates
+  claim asks_once_each(work_of_code(code))
 
   stacktrees.to_trees(code, max_nesting)
 }
@@ -54,6 +62,7 @@ pub fn to_code(trees: Trees<AnyOp>) -> List<Instruction<AnyOp>> {
 pub fn machine_inputs_needed(code: [MachineInstruction<AnyOp>]) -> Int {
   claim never panics
   claim terminates
+  claim asks_once_each(work_of_machine_code(code))
 
   stacktrees.machine_inputs_needed(code)
 }
@@ -61,6 +70,7 @@ pub fn machine_inputs_needed(code: [MachineInstruction<AnyOp>]) -> Int {
 pub fn machine_values_held(code: [MachineInstruction<AnyOp>]) -> Int {
   claim never panics
   claim terminates
+  claim asks_once_each(work_of_machine_code(code))
 
   stacktrees.machine_values_held(code)
 }
@@ -71,6 +81,7 @@ pub fn machine_code_to_trees(
 ) -> Trees<AnyOp> {
   claim never panics except [sizes.too_many_values, "deep recursion"]
   claim terminates
+  claim if succeeds { asks_once_each(work_of_machine_code(code)) } else { asks_once_each([]) }
 
   stacktrees.machine_code_to_trees(code, max_nesting)
 }
