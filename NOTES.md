@@ -28,6 +28,8 @@ None.
 14. Code fits a stack with room for the number of values that I'm told, and overflows any smaller
     one.
 15. Plain code never moves the inputs that begin the results in order.
+16. Opening code as trees, or counting its inputs or values, asks for each instruction's signature
+    just once, with or without registers.
 
 ## Other rules
 - "Out of order" means the order of side effects. An operation without any may move, so
@@ -67,7 +69,8 @@ None.
   that's stored and never loaded counts as dropped, and what's left in a register is no result.
 - A store takes one value from the stack, which counts toward the inputs.
 - Code that loads a register before any store to it is refused at the first such load, even if the
-  value is never used. That's checked before any memory is taken for its inputs.
+  value is never used. That's checked before any memory is taken for its inputs, and before any
+  signature is asked for.
 - Counting the inputs or the values doesn't refuse such a load, which pushes one value like any
   other.
 - Values are counted between instructions. Any room that an operation needs while it runs, such as a

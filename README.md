@@ -66,6 +66,12 @@ at `inputs_needed` first, and if you don't trust the trees, at their `input_coun
 takes memory too, so if the code can choose an operation's counts, as in `unpack(n)`, limit those
 yourself.
 
+Opening code as trees, or counting its inputs or values, asks for each instruction's signature just
+once, with or without registers. So a word can work out its signature by opening its body. Other
+calls, such as `to_code`, `to_machine_code` and printing, may ask more often. Nothing is remembered
+from one instruction to the next, so if a signature is slow and often needed, keep it in the
+operation.
+
 A million instructions go to trees and back in about a third of a second, even if they roll values
 up from deep in the stack.
 
@@ -191,6 +197,8 @@ meaning.stet defines what code and trees do, and the claims are in stacktrees.st
   deeper than `max_nesting`.
 - **Computed once.** The trees call no operation more often than the code does, with side effects or
   without. So a duplicated result isn't computed again.
+- **Asked once.** Opening code as trees, or counting its inputs or values, calls `signature` once
+  for each `apply`, with registers or without. Opening code that's refused doesn't call it at all.
 - **To code.** `to_code` accepts all trees that are well formed and nested at most 1,000 deep,
   however they were built, and refuses all others. Its code leaves the same stack after the same
   side effects, and calls just the operations that the trees call, in their order.

@@ -27,6 +27,9 @@ import ./steps/tidying
 pub data Signature { takes: Size, gives: Size, has_side_effects: Bool = false }
 
 // Your own type of operation. A literal is an operation that takes nothing and gives one value.
+//
+// Opening code as trees, or counting its inputs or values, asks for each instruction's signature
+// once. Other calls may ask more often.
 pub trait Operation: Owned + Copy { signature(self) -> Signature uses nothing }
 
 // One step of stack code. The comments show the stack before and after, with its top on the right.

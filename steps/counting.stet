@@ -14,7 +14,7 @@ pub fn count_uses<Op: Operation>(flow: Dataflow<Op>) -> Uses {
   claim result.covers(flow, 0)
 
   var uses = Uses {
-    counts: flow.calls.map(call => List.filled(call.op.signature().gives, Size(0))),
+    counts: flow.calls.map(call => List.filled(call.signature.gives, Size(0))),
     sites: proof_only(flow.calls.map(_ => Site { user: 0, position: 0 })),
   }
 
@@ -30,7 +30,7 @@ pub fn count_uses<Op: Operation>(flow: Dataflow<Op>) -> Uses {
 }
 
 pub fn Uses.is_needed<Op: Operation>(self, call: Call<Op>, at: Size) -> Bool {
-  call.op.signature().has_side_effects or @counts[at].any(count => count > 0)
+  call.signature.has_side_effects or @counts[at].any(count => count > 0)
 }
 
 // The call has one output, which has one use.

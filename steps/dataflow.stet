@@ -5,9 +5,8 @@ import ../meaning {
   run_machine, run_machine_on, stepped, stores_before_loading, stores_to, work_of_code,
   work_of_machine_code,
 }
-import ../stacktrees {
-  Instruction, LoadBeforeStore, MachineInstruction, Operation, inputs_needed, machine_inputs_needed,
-}
+import ../stacktrees { Instruction, LoadBeforeStore, MachineInstruction, Operation, Signature }
+import ./reaching { Reach, machine_reach_of, reach_of }
 import ./sizes { to_size }
 import ./stack { Stack }
 
@@ -15,12 +14,23 @@ import ./stack { Stack }
 pub type Source = input(Size) | output(Size, Size)
 
 // `before` has the arguments' values, and the side effects that come before this call.
-pub data Call<Op: Operation> { op: Op, arguments: List<Source>, before: ProofOnly<State<Op>> }
+// Later steps read `signature`, and don't ask the operation again.
+pub data Call<Op: Operation> {
+  op: Op,
+  signature: Signature,
+  arguments: List<Source>,
+  before: ProofOnly<State<Op>>,
+}
 
 pub data Dataflow<Op: Operation> { input_count: Size, calls: List<Call<Op>>, stack: List<Source> }
 
-// A dataflow that's being made.
-type Runner<Op: Operation> { input_count: Size, calls: List<Call<Op>>, stack: Stack<Source> }
+// A dataflow that's being made. `signatures` has one for each call, including those to come.
+type Runner<Op: Operation> {
+  input_count: Size,
+  signatures: List<Signature>,
+  calls: List<Call<Op>>,
+  stack: Stack<Source>,
+}
 
 pub fn dataflow_of<Op: Operation>(code: [Instruction<Op>]) -> Dataflow<Op> {
   claim result.is_sound() and identical(run(code, result.input_count), some(result.state()))
@@ -29,10 +39,11 @@ pub fn dataflow_of<Op: Operation>(code: [Instruction<Op>]) -> Dataflow<Op> {
     (run(code, count) is not none) == (count >= result.input_count)
   }
 
-  input_count = to_size(inputs_needed(code))
-  var runner = Runner<Op>.new(input_count)
+  var runner = Runner<Op>.new(reach_of(code, keeps_signatures: true))
+  spec input_count = runner.input_count
   for at, instruction in code {
     invariant identical(run(code[..at], input_count), some(runner.state()))
+    invariant identical(runner.work(), work_of_code(code[..at]))
 
     proof first_instructions_run(code, input_count, at + 1)
     runner.step(instruction)
@@ -59,8 +70,8 @@ pub fn dataflow_of_machine_code<Op: Operation>(code: [MachineInstruction<Op>]) -
   // This comes first, so that bad code is refused even if its inputs wouldn't fit in memory.
   check_loads(code)
 
-  input_count = to_size(machine_inputs_needed(code))
-  var runner = Runner<Op>.new(input_count)
+  var runner = Runner<Op>.new(machine_reach_of(code, keeps_signatures: true))
+  spec input_count = runner.input_count
   var registers = Map<Size, Source>()
   spec stack = meaning.inputs<Op>(input_count)
   for at, instruction in code {
@@ -95,9 +106,12 @@ fn check_loads<Op: Operation>(code: [MachineInstruction<Op>]) fails LoadBeforeSt
   }
 }
 
-fn Runner.new(input_count: Size) -> Runner<Op> {
+fn Runner.new(take reach: Reach) -> Runner<Op> {
+  proved require reach.inputs >= 0
+
+  input_count = to_size(reach.input_count())
   stack = Stack.new(List.filled_by(input_count, number => Source.input(number)))
-  Runner { input_count, calls: [], stack }
+  Runner { input_count, signatures: take reach.signatures, calls: [], stack }
 }
 
 fn Runner.finish(take self) -> Dataflow<Op> {
@@ -114,6 +128,7 @@ fn Runner.machine_step(
 ) {
   proved require @is_sound() and @reaches(registers, state)
   proved require machine_stepped(state, instruction) is not none
+  proved require if instruction is :plain(:apply(op)) { @expects(op) }
   claim @is_sound() and @input_count == old @input_count
   claim machine_stepped(state, instruction) is some(next) and @reaches(registers, next)
   claim identical(
@@ -130,6 +145,7 @@ fn Runner.machine_step(
 
 fn Runner.step(edit self, instruction: Instruction<Op>) {
   proved require @is_sound() and stepped(@state(), instruction) is not none
+  proved require if instruction is :apply(op) { @expects(op) }
   claim @is_sound() and @input_count == old @input_count
   claim identical(stepped((old self).state(), instruction), some(@state()))
   claim identical(@work(), (old self).work() + if instruction is :apply(op) { [op] } else { [] })
@@ -148,17 +164,18 @@ fn Runner.step(edit self, instruction: Instruction<Op>) {
 }
 
 fn Runner.apply(edit self, op: Op) {
-  proved require @is_sound() and op.signature().takes <= @stack.values().size
+  proved require @is_sound() and @expects(op) and op.signature().takes <= @stack.values().size
   claim @is_sound() and @input_count == old @input_count
   claim identical(applied((old self).state(), op), some(@state()))
   claim identical(@work(), (old self).work() + [op]) and @keeps_calls(old self)
 
   spec start = self
   spec first = @stack.values().size - op.signature().takes
-  arguments = @stack.pop_many(op.signature().takes)
+  signature = @signatures[@calls.size]
+  arguments = @stack.pop_many(signature.takes)
   spec before = State { ..start.state(), values: start.state().values[first..] }
-  @stack.append(List.filled_by(op.signature().gives, index => Source.output(@calls.size, index)))
-  @calls.push(Call { op, arguments, before: proof_only(before) })
+  @stack.append(List.filled_by(signature.gives, index => Source.output(@calls.size, index)))
+  @calls.push(Call { op, signature, arguments, before: proof_only(before) })
   prove every source in start.stack.values() {
     identical(value_of(@calls, source), value_of(start.calls, source))
   }
@@ -207,6 +224,9 @@ spec fn Runner.work(self) -> [Op] { @calls.map(call => call.op) }
 
 spec fn Runner.is_sound(self) -> Bool { are_sound(@calls, @stack.values(), @input_count) }
 
+// The next call's signature is this operation's.
+spec fn Runner.expects(self, op: Op) -> Bool { @signatures.get(@calls.size) == op.signature() }
+
 // Later steps only add calls, so a source in a register keeps its value.
 spec fn Runner.keeps_calls(self, before: Runner<Op>) -> Bool {
   before.calls.size <= @calls.size and identical(@calls[..before.calls.size], before.calls)
@@ -233,12 +253,13 @@ pub spec fn are_sound<Op: Operation>(calls: [Call<Op>], stack: [Source], input_c
     and every source in stack { is_made_before(calls, source, calls.size, input_count) }
 }
 
-// A call's arguments come from earlier calls, and its `before` is right.
+// A call's arguments come from earlier calls, and its `signature` and `before` are right.
 pub spec fn is_sound_at<Op: Operation>(calls: [Call<Op>], at: Int, input_count: Int) -> Bool {
   require 0 <= at < calls.size
 
   call = calls[at]
-  call.arguments.size == call.op.signature().takes
+  call.signature == call.op.signature()
+    and call.arguments.size == call.op.signature().takes
     and (every source in call.arguments { is_made_before(calls, source, at, input_count) })
     and identical(call.before.values, values_of(calls, call.arguments))
     and identical(call.before.effects, effects_before(calls, at))
@@ -274,7 +295,11 @@ pub spec fn value_of<Op: Operation>(calls: [Call<Op>], source: Source) -> Value<
   }
 }
 
-// If code has enough inputs, so do its first few instructions.
+spec fn begins_with<Op: Operation>(work: [Op], start: [Op]) -> Bool {
+  start.size <= work.size and identical(work[..start.size], start)
+}
+
+// If code has enough inputs, so do its first few instructions. They make its first few calls.
 proof fn first_instructions_run<Op: Operation>(
   code: [Instruction<Op>],
   input_count: Int,
@@ -283,6 +308,7 @@ proof fn first_instructions_run<Op: Operation>(
   require 0 <= count <= code.size
   decreases code.size
   claim if run(code, input_count) is not none { run(code[..count], input_count) is not none }
+  claim begins_with(work_of_code(code), work_of_code(code[..count]))
 
   if count < code.size {
     first_instructions_run(code[..code.size - 1], input_count, count)
@@ -299,6 +325,8 @@ proof fn first_machine_instructions_run<Op: Operation>(
   claim if run_machine_on(code, stack) is not none {
     run_machine_on(code[..count], stack) is not none
   }
+
+  claim begins_with(work_of_machine_code(code), work_of_machine_code(code[..count]))
 
   if count < code.size {
     first_machine_instructions_run(code[..code.size - 1], stack, count)

@@ -56,7 +56,7 @@ fn Planner.new<Op: Operation>(flow: Dataflow<Op>) -> Planner {
     invariant skips_no_effect(flow, waiting_effects)
       and has_no_effects(flow, end_of(waiting_effects, waiting_effects.size), at)
 
-    if call.op.signature().has_side_effects { waiting_effects.push(at) }
+    if call.signature.has_side_effects { waiting_effects.push(at) }
   }
 
   plan = Plan { places: List.filled(flow.calls.size, :left_out), uses: count_uses(flow) }
@@ -82,7 +82,7 @@ fn Planner.step_back<Op: Operation>(edit self, flow: Dataflow<Op>, room: Nesting
   if @plan.places[at] is :nested or not @plan.uses.is_needed(call, at) { return }
   proof placing_opens(flow, @plan.places, at, :statement, at)
   @plan.places[at] = :statement
-  if call.op.signature().has_side_effects {
+  if call.signature.has_side_effects {
     proof same_effects(flow, end_of(@waiting_effects, @waiting_effects.size - 1), at)
     _ = @waiting_effects.pop()
   }
@@ -154,7 +154,7 @@ fn Planner.place<Op: Operation>(
 
   :output(at, _) = source else return
   call = flow.calls[at]
-  has_side_effects = call.op.signature().has_side_effects
+  has_side_effects = call.signature.has_side_effects
   if not @plan.uses.is_used_once(at)
       or (room == 0 and not call.arguments.is_empty())
       or (has_side_effects and @waiting_effects.last() != at) {
