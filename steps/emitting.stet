@@ -1,7 +1,7 @@
 // Turns flattened trees into stack code. The slots are kept on the stack, in order, below the
 // operands. A load copies its slot to the top, except for the last one, which moves it there. The
 // first few inputs may be kept, and then they never move, and are still there at the end.
-import ../meaning { State, leaves_in_place, run, work_of_code }
+import ../meaning { State, leaves_in_place, moved_by, run, work_of_code }
 import ../stacktrees { Instruction, Operation }
 import ./flattening { Flat, Frame, above_inputs, after_step, loads_of, run_steps, work_of_steps }
 import ./sizes { to_size }
@@ -82,7 +82,8 @@ fn Emitter.load(edit self, slot: Size, frame: ProofOnly<Frame<Op>>) {
   @loads_left[slot] -= 1
   proof held_at(frame.slots, @positions.is_removed, @stored_count, slot)
   if @is_needed(slot) {
-    @code.push(:pick(@depth_of(slot)))
+    proof first_stay(@positions.is_removed, @stored_count, @kept_count)
+    @emit(:pick(@depth_of(slot)))
     @operand_count = to_size(@operand_count + 1)
   } else {
     @move_to_top(slot, frame)
@@ -97,7 +98,7 @@ fn Emitter.apply(edit self, op: Op, frame: ProofOnly<Frame<Op>>) {
   claim identical(work_of_code(@code), work_of_code(old @code) + [op])
 
   proof first_stay(@positions.is_removed, @stored_count, @kept_count)
-  @code.push(:apply(op))
+  @emit(:apply(op))
   @operand_count = to_size(@operand_count - op.signature().takes + op.signature().gives)
 }
 
@@ -125,7 +126,7 @@ fn Emitter.store(edit self, frame: ProofOnly<Frame<Op>>) {
     if @is_needed(slot) { continue }
     @move_to_top(slot, proof_only(next))
     proof first_stay(@positions.is_removed, @stored_count, @kept_count)
-    @code.push(:drop)
+    @emit(:drop)
     @operand_count -= 1
   }
 }
@@ -142,10 +143,21 @@ fn Emitter.move_to_top(edit self, slot: Size, frame: ProofOnly<Frame<Op>>) {
   proof held_at(frame.slots, @positions.is_removed, @stored_count, slot)
   proof held_after_removal(frame.slots, @positions.is_removed, @stored_count, slot)
   proof first_stay(@positions.is_removed, slot, @kept_count)
-  @code.push(:roll(@depth_of(slot)))
+  @emit(:roll(@depth_of(slot)))
   @positions.remove(slot)
   @held_count -= 1
   @operand_count = to_size(@operand_count + 1)
+}
+
+// No instruction gets into the code unless it leaves the kept inputs alone.
+fn Emitter.emit(edit self, take instruction: Instruction<Op>) {
+  proved require leaves_in_place(@code, @input_count, @kept_count)
+  proved require run(@code, @input_count) is some(state)
+    and @kept_count + moved_by(instruction) <= state.values.size
+  claim identical(@code, old @code + [old instruction])
+  claim leaves_in_place(@code, @input_count, @kept_count)
+
+  @code.push(instruction)
 }
 
 inline fn Emitter.is_needed(self, slot: Size) -> Bool {
