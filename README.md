@@ -67,10 +67,13 @@ takes memory too, so if the code can choose an operation's counts, as in `unpack
 yourself.
 
 Opening code as trees, or counting its inputs or values, asks for each instruction's signature just
-once, with or without registers. So a word can work out its signature by opening its body. Other
-calls, such as `to_code`, `to_machine_code` and printing, may ask more often. Nothing is remembered
-from one instruction to the next, so if a signature is slow and often needed, keep it in the
-operation.
+once, with or without registers. Other calls, such as `to_code`, `to_machine_code` and printing, may
+ask more often.
+
+So a word's `signature` can open the word's body as trees. But `stet release` refuses such a
+program, since the proofs need a `signature` that doesn't lead back to the call that asked for it.
+To release it, open the body when you make the word, and keep the signature in the operation. That
+also saves opening the body again for each use of the word.
 
 A million instructions go to trees and back in about a third of a second, even if they roll values
 up from deep in the stack.
