@@ -1,7 +1,9 @@
 // A small stack language for the tests.
+import bytes { Bytes }
+import json { Json }
 import stacktrees { Expression, Instruction, MachineInstruction, Operation, Signature }
 
-pub data Word { name: Text, shape: Signature }
+pub data Word is Json, Bytes { name: Text, shape: Signature }
 
 pub Word is Operation {
   fn signature(self) -> Signature { @shape }
