@@ -1,5 +1,7 @@
 // This file is only here for its proofs. A generic function is proved for the types that it's
 // given, so this gives it an operation that can have any identity and any signature.
+import bytes { Bytes }
+import json { Json }
 import ./meaning {
   MachineState, State, Value, can_run, enough_registers, fits, inputs, is_nested_within,
   machine_stepped, run, run_machine, run_machine_on, run_on, stepped, times, work_of_code,
@@ -11,7 +13,7 @@ import ./stacktrees {
 }
 import ./steps/sizes
 
-pub data AnyOp { id: Int, declared: Signature }
+pub data AnyOp is Json, Bytes { id: Int, declared: Signature }
 
 pub AnyOp is Operation {
   fn signature(self) -> Signature { @declared }
@@ -99,6 +101,28 @@ pub fn printed(trees: Trees<AnyOp>) -> Text {
   claim terminates
 
   "{trees}"
+}
+
+// All that a caller can save. Trees have statements and expressions in them.
+pub data Formula is Json, Bytes {
+  code: List<Instruction<AnyOp>>,
+  machine_code: List<MachineInstruction<AnyOp>>,
+  trees: Trees<AnyOp>,
+}
+
+// Whatever is saved without a failure reads back as it was.
+pub fn saved_as_json(formula: Formula) -> Text {
+  claim if succeeds { json.is_copy(json.try_decode<Formula>(result), formula) }
+
+  json.encode_deep(formula)
+}
+
+pub fn saved_as_bytes(formula: Formula) -> List<u8> {
+  claim if succeeds { bytes.is_copy(bytes.try_decode<Formula>(result), formula) }
+
+  var saved = List<u8>()
+  bytes.encode_deep_to(formula, edit saved)
+  saved
 }
 
 pub fn round_trip(

@@ -1,8 +1,11 @@
 // Code and trees can be saved as JSON and as bytes, if their operations can.
 import bytes { Bytes }
 import json { Json }
-import stacktrees { Statement, Trees, to_trees }
-import ./words { Word, call, parse, parse_with_registers }
+import stacktrees {
+  Expression, Instruction, MachineInstruction, Operation, Signature, Statement, Trees, to_code,
+  to_trees,
+}
+import ./words { Word, call, parse, parse_with_registers, word }
 
 type Format = json | bytes
 
@@ -38,4 +41,76 @@ test "a long sum can be saved if it's nested less deeply than usual" {
   shallow = to_trees(code, max_nesting: 100)
   expect reread(shallow, format) == shallow
   expect reread(to_trees(code), format) fails TooDeep {}
+}
+
+test "any code and trees read back equal, valid or not" (
+  code: List<Instruction<Word>>,
+  with_registers: List<MachineInstruction<Word>>,
+  trees: Trees<Word>,
+  format: Format,
+) {
+  expect reread(code, format) == code and reread(with_registers, format) == with_registers
+  expect reread(trees, format) == trees
+}
+
+// Returns trees with this many calls around the leaf, in a statement or else in the results.
+fn nested<Op: Operation>(
+  op: Op,
+  depth: Int,
+  leaf: Expression<Op>,
+  is_statement: Bool,
+) -> Trees<Op> {
+  var value = copy leaf
+  for _ in 0..depth { value = :call(op, [value]) }
+  if is_statement {
+    Trees { input_count: 1, statements: [Statement { targets: [none], value }], results: [] }
+  } else {
+    Trees { input_count: 1, statements: [], results: [value] }
+  }
+}
+
+test "trees can be saved up to 255 calls deep, and deeper ones fail in a way that can be caught" {
+  format = each(Format.all)
+  leaf = each(call("1"), Expression<Word>.input(0))
+  depth = each(100, 254, 255, 256, 257, 100_000)
+  trees = nested(word("neg"), depth, leaf, each(true, false))
+  if depth <= 255 {
+    expect reread(trees, format) == trees
+  } else {
+    expect reread(trees, format) fails TooDeep {}
+  }
+}
+
+// Its body's levels count too.
+data Defined is Json, Bytes { body: Trees<Defined> }
+
+Defined is Operation {
+  fn signature(self) -> Signature { Signature { takes: 1, gives: 1 } }
+}
+
+test "with operations that hold trees, all that's saved reads back, right up to the limit" {
+  format = each(Format.all)
+  var op = Defined { body: Trees { input_count: 1, statements: [], results: [:input(0)] } }
+  var saved_count = 0
+  loop {
+    trees = nested(op, 1, :input(0), saved_count % 2 == 0)
+    expect (reread(trees, format) catch TooDeep {} { break }) == trees
+    saved_count += 1
+    op = Defined { body: trees }
+  }
+
+  expect saved_count > 10
+}
+
+type Unsaved { run: fn(Int) -> Int }
+
+Unsaved is Operation {
+  fn signature(self) -> Signature { Signature { takes: 1, gives: 1 } }
+}
+
+fn doubled(number: Int) -> Int { number * 2 }
+
+test "operations that can't be saved still convert" {
+  code: List<Instruction<Unsaved>> = [:apply(Unsaved { run: doubled })]
+  expect to_code(to_trees(code)) is [:apply(op)] and op.run(3) == 6
 }
