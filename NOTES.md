@@ -30,6 +30,7 @@ None.
 15. Plain code never moves the inputs that begin the results in order.
 16. Opening code as trees, or counting its inputs or values, asks for each instruction's signature
     just once, with or without registers.
+17. Whatever is saved without a failure reads back equal, if my operations do.
 
 ## Other rules
 - "Out of order" means the order of side effects. An operation without any may move, so
@@ -77,3 +78,5 @@ None.
   word for its body, isn't counted.
 - `Instruction` and `Problem` have no cases for registers, since a new case would stop a program's
   `match` from building. Code with registers has a type and calls of its own.
+- Code and trees are saved under the names of their types' cases and fields, so renaming one would
+  stop saved formulas from opening.

@@ -181,6 +181,58 @@ New code may need fewer inputs than its trees have, and then the others are amon
 Like `inputs_needed`, it takes no memory for the values, refuses nothing, and returns the largest
 Int if the count is larger.
 
+## Save code and trees
+If your operations can be saved as JSON or as bytes, so can code, code with registers, expressions,
+statements and trees, in the same format. Operations that can't be saved do for everything else.
+
+```stet
+import bytes { Bytes }
+import json { Json }
+import vm/stacktrees { Instruction, Operation, Signature, Trees }
+
+type Op is Json, Bytes = read | mul
+
+Op is Operation {
+  fn signature(self) -> Signature {
+    match self {
+      :read => Signature { takes: 0, gives: 1, has_side_effects: true }
+      :mul => Signature { takes: 2, gives: 1 }
+    }
+  }
+}
+
+fn main() {
+  code: List<Instruction<Op>> = [:apply(:read), :pick(2), :apply(:mul)]
+  Console.print(json.encode(code))
+
+  trees = stacktrees.to_trees(code, max_nesting: 100)
+  text = json.encode_deep(trees) catch TooDeep {} { return Log.line("it's too deep to save") }
+  Console.print("{json.decode<Trees<Op>>(text) == trees}")
+
+  var saved = List<u8>()
+  bytes.encode_deep_to(trees, edit saved) catch TooDeep {} { return Log.line("it's too deep") }
+  Console.print("{bytes.try_decode<Trees<Op>>(saved) == trees}")
+}
+```
+```text
+[{"apply":"read"},{"pick":2},{"apply":"mul"}]
+true
+true
+```
+
+**Either format holds trees up to 255 calls deep,** which is less than the usual limit of 1,000.
+Saving deeper ones fails with `TooDeep`, which you can catch. So open the code with a lower
+`max_nesting`, or save the code in place of its trees. For trees that you already have,
+`to_trees(to_code(trees), max_nesting: 100)` gives shallower ones that do the same, though they may
+have fewer inputs.
+
+A type that can hold itself uses up some of those 255 levels, whether it's your operation, as a word
+with a body is, or something that you keep the trees in. So leave room, as 100 does. Code with such
+operations is saved by `encode_deep` or `encode_deep_to` too.
+
+Reading checks only the form of what's saved. It doesn't check that trees make sense, as `to_code`
+does, or limit the number of inputs.
+
 ## Demo
 demo/main.stet is a small calculator language, whose numbers are operations too.
 
@@ -229,6 +281,9 @@ meaning.stet defines what code and trees do, and the claims are in stacktrees.st
   They may be refused for too few registers, even on the machine that the code came from. Otherwise
   the new code leaves the same stack as the old, after the same side effects, and calls no operation
   more often. Any spare values below the inputs are left alone.
+- **Saved.** Code, code with registers and trees that are saved without a failure read back as they
+  were, in each format. That's proved for one type of operation, a record of a number and a
+  signature. Other operations, and the depth at which saving fails, are only tested.
 
 All four conversions are also proved to end, and not to panic unless memory runs out, the call stack
 overflows, or a count of values passes 2^56. Printing ends and doesn't panic on any trees, however

@@ -3,6 +3,8 @@
 
 pub module
 
+import bytes { Bytes }
+import json { Json }
 import ./meaning {
   as_machine_code, begins_with_inputs, can_run, enough_registers, evaluate, full_length,
   has_no_needless_pair, is_first_fault, is_nested_within, leaves_in_place, machine_runs_within, run,
@@ -334,6 +336,19 @@ pub type Problem =
   | wrong_argument_count(Size, Size)
   | wrong_value_count(Size, Size)
   | too_deep
+
+// Code and trees can be saved in whichever of these formats their operations can.
+pub Instruction<Op: Operation + Json> is Json
+pub MachineInstruction<Op: Operation + Json> is Json
+pub Expression<Op: Operation + Json> is Json
+pub Statement<Op: Operation + Json> is Json
+pub Trees<Op: Operation + Json> is Json
+
+pub Instruction<Op: Operation + Bytes<For>> is Bytes
+pub MachineInstruction<Op: Operation + Bytes<For>> is Bytes
+pub Expression<Op: Operation + Bytes<For>> is Bytes
+pub Statement<Op: Operation + Bytes<For>> is Bytes
+pub Trees<Op: Operation + Bytes<For>> is Bytes
 
 pub Instruction<Op: Operation + Shown> is Shown {
   fn text(self) -> Text { printing.instruction_text(self) }

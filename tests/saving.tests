@@ -35,6 +35,24 @@ test "so do trees, and their statements and expressions" {
   expect reread(statement, format) == statement and reread(sum, format) == sum
 }
 
+// A literal, whose saved form is short.
+data Number is Json { value: Int }
+
+Number is Operation {
+  fn signature(self) -> Signature { Signature { takes: 0, gives: 1 } }
+}
+
+test "the names that formulas are saved under stay as they are" {
+  code = `[{"plain":{"apply":{"value":7}}},{"store":0},{"load":0},{"plain":"drop"},`
+    + `{"plain":"dup"},{"plain":"over"},{"plain":"swap"},{"plain":"rot"},`
+    + `{"plain":{"pick":3}},{"plain":{"roll":5}}]`
+  expect json.encode(json.decode<List<MachineInstruction<Number>>>(code)) == code
+
+  trees = `{"input_count":1,"statements":[{"targets":[0],"value":{"call":[{"value":7},[]]}}],`
+    + `"results":[{"input":0},{"temporary":0}]}`
+  expect json.encode_deep(json.decode<Trees<Number>>(trees)) == trees
+}
+
 test "a long sum can be saved if it's nested less deeply than usual" {
   format = each(Format.all)
   code = parse("1 add ".repeat(1000))
