@@ -75,8 +75,14 @@ program, since the proofs need a `signature` that doesn't lead back to the call 
 To release it, open the body when you make the word, and keep the signature in the operation. That
 also saves opening the body again for each use of the word.
 
-A million instructions go to trees and back in about a third of a second, even if they roll values
-up from deep in the stack.
+A million instructions usually go to trees and back in about a third of a second. Rolls from all
+over a deep stack are several times slower: a million of random depth took one to three seconds.
+
+**The conversions recurse once for each level of nesting, and 1,000 levels may not fit a small call
+stack.** They fit in an ordinary Stet program, but a sum of 5,000 terms overflows a host program's
+thread of 128 KiB, which panics. It took nearly 300 KiB with small operations, and takes more with
+large ones. On such a thread, lower `max_nesting`: 100 cured that case. `to_code` and
+`to_machine_code` have no such option, so give them trees that are as shallow.
 
 ## Code for your own machine
 Few machines have every shuffle. Say which ones yours has, and how many registers you can spare:
@@ -319,6 +325,7 @@ programs, trees and machines. They check the rules above again, and these:
 - A machine's code has no more stores than the trees have inputs and temporaries that are used.
 
 These are tested by example: the layout of printed trees and instructions, the reason that a refusal
-gives, the removal of needless shuffles, that 1,000 levels fit on the call stack, and programs of a
-million instructions. That time keeps in step with size is measured on about 200 repeated patterns,
-and with huge register numbers and counts.
+gives, the removal of needless shuffles, that 1,000 levels fit on a Stet program's own call stack,
+and programs of a million instructions. Small threads were only tried by hand. That time keeps in
+step with size is measured on about 200 repeated patterns, and with huge register numbers and
+counts.

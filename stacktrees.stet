@@ -116,6 +116,7 @@ pub data Trees<Op: Operation> {
 }
 
 // Trees are walked by recursion, here and in most callers, so their depth has to fit on the stack.
+// This fits a Stet program's, but a host's small thread may need a lower `max_nesting`.
 pub const deepest_nesting = 1000
 
 // How many calls enclose one another. A call without arguments is a leaf, and doesn't count.

@@ -1,5 +1,6 @@
 // Converts programs of a million instructions to trees and back. Each has a shape that could make a
 // conversion overflow the stack, or take quadratic time.
+import random
 import stacktrees { Instruction, Machine, MachineInstruction, Operation, Signature }
 
 type Op = one | add | mul | read | print
@@ -21,7 +22,7 @@ type MachineCode = List<MachineInstruction<Op>>
 
 const million = 1_000_000
 
-// Each shape takes about a second at most, and would take minutes in quadratic time.
+// Each shape takes a second or two at most, and would take minutes in quadratic time.
 const time_limit = 30s
 
 fn repeated(part: Code, size: Int) -> Code { List.filled_by(size, at => part[at % part.size]) }
@@ -119,6 +120,10 @@ fn main() {
   convert("doubled again and again", repeated([:dup, :apply(:add)], million), half - 1)
   convert("many names at once", repeated([:apply(:read), :dup], million), half)
   convert("many inputs", [:pick(million)], 0)
+
+  // These reach all over the stack, which makes them the slowest.
+  var rng = random.new(1)
+  convert("rolls of random depth", List.filled_by(million, _ => :roll(rng.below(million))), 0)
 
   // The code that `to_code` writes for many names fetches each from the bottom of the stack.
   many_names = stacktrees.to_trees(repeated([:apply(:read), :dup], million))
