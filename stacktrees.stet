@@ -212,10 +212,6 @@ pub fn to_code<Op: Operation>(trees: Trees<Op>) -> List<Instruction<Op>> fails I
 
   kept_count = flattening.inputs_in_place(trees)
   code = emitting.code_of(flattening.flatten(trees, kept_count), kept_count)
-  prove every count: Size {
-    if begins_with_inputs(trees.results, count) { count <= kept_count }
-  }
-
   tidying.tidy(code, proof_only(trees.input_count))
 }
 

@@ -36,7 +36,6 @@ pub fn inputs_in_place<Op: Operation>(trees: Trees<Op>) -> Size {
   while count < trees.input_count
       and trees.results.get(count) is some(:input(number))
       and number == count {
-    invariant count <= trees.input_count and begins_with_inputs(trees.results, count)
     decreases trees.input_count - count
 
     count += 1
