@@ -146,8 +146,8 @@ If it can't, `TooFewRegisters` tells you how many are enough.
 loads a register before any store to it is refused, with the register and the load's position.
 
 ## Check that code fits your stack
-**New code may need a deeper stack than the old,** with registers or without, and a `Machine` doesn't
-say how deep its stack is. So if yours is small, check the code before you run it:
+**New code may need a deeper stack than the old,** with registers or without, and a `Machine`
+doesn't say how deep its stack is. So if yours is small, check the code before you run it:
 
 ```stet
 import vm/stacktrees { Instruction, Operation, Signature }
@@ -155,7 +155,9 @@ import vm/stacktrees { Instruction, Operation, Signature }
 type Op = number(Int) | sub
 
 Op is Operation {
-  fn signature(self) -> Signature { Signature { takes: if self is :sub { 2 } else { 0 }, gives: 1 } }
+  fn signature(self) -> Signature {
+    Signature { takes: if self is :sub { 2 } else { 0 }, gives: 1 }
+  }
 }
 
 const levels = 4
@@ -189,7 +191,7 @@ Int if the count is larger.
 
 ## Save code and trees
 If your operations can be saved as JSON or as bytes, so can code, code with registers, expressions,
-statements and trees, in the same format. Operations that can't be saved do for everything else.
+statements and trees, in the same format. Nothing else needs operations that can be saved.
 
 ```stet
 import bytes { Bytes }
@@ -237,7 +239,8 @@ with a body is, or something that you keep the trees in. So leave room, as 100 d
 operations is saved by `encode_deep` or `encode_deep_to` too.
 
 Reading checks only the form of what's saved. It doesn't check that trees make sense, as `to_code`
-does, or limit the number of inputs.
+does, or limit the number of inputs. It recurses too, so very large operations in deep trees may
+overflow the call stack. `stet check` warns of such a type.
 
 ## Demo
 demo/main.stet is a small calculator language, whose numbers are operations too.
@@ -289,7 +292,8 @@ meaning.stet defines what code and trees do, and the claims are in stacktrees.st
   more often. Any spare values below the inputs are left alone.
 - **Saved.** Code, code with registers and trees that are saved without a failure read back as they
   were, in each format. That's proved for one type of operation, a record of a number and a
-  signature. Other operations, and the depth at which saving fails, are only tested.
+  signature. Other operations, a statement or an expression by itself, and the depth at which saving
+  fails are only tested.
 
 All four conversions are also proved to end, and not to panic unless memory runs out, the call stack
 overflows, or a count of values passes 2^56. Printing ends and doesn't panic on any trees, however
