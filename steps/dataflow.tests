@@ -1,4 +1,4 @@
-import ../tests/words { parse }
+import ../tests/helpers/words { parse }
 
 test "shuffles only change where arguments come from" {
   flow = dataflow_of(parse("swap divmod over 1 rot drop sub"))

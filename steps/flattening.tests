@@ -1,4 +1,4 @@
-import ../tests/words { Word, call, word }
+import ../tests/helpers/words { Word, call, word }
 
 fn trees(statements: [Statement<Word>], results: [Expression<Word>]) -> Trees<Word> {
   Trees { input_count: 1, statements: copy statements, results: copy results }

@@ -1,4 +1,4 @@
-import ../tests/words { Code, parse }
+import ../tests/helpers/words { Code, parse }
 
 fn tidied(source: Str) -> Code { tidy(parse(source), proof_only(3)) }
 

@@ -3,10 +3,12 @@ import stacktrees {
   Expression, InvalidTrees, Machine, MachineInstruction, TooFewRegisters, Trees,
   machine_code_to_trees, to_code, to_machine_code, to_trees,
 }
-import ./hand_built { Move, Slip, refusal_of, slipped, written }
-import ./long_code { long_code_of, struck_out }
-import ./machine { evaluate, run_with_registers, sample_inputs }
-import ./words { Few, Shallow, Sketch, Word, code_of }
+import ./helpers/conversions { refusal_of }
+import ./helpers/drawn_code { Few, Shallow, Sketch, code_of }
+import ./helpers/drawn_trees { Move, Slip, slipped, written }
+import ./helpers/interpreter { evaluate, run_with_registers, sample_inputs }
+import ./helpers/register_model { long_code_of, struck_out }
+import ./helpers/words { Word }
 
 data Shuffles { named: [Bool; 4], deepest_pick: Few?, deepest_roll: Few? }
 

@@ -2,10 +2,9 @@ import stacktrees {
   LoadBeforeStore, Nesting, deepest_nesting, inputs_needed, machine_code_to_trees,
   machine_inputs_needed, to_trees,
 }
-import ./machine { EmptyRegister, evaluate, run, run_with_registers, sample_inputs }
-import ./words {
-  Code, Few, MachineCode, MachineSketch, Shallow, machine_code_of, parse_with_registers,
-}
+import ./helpers/drawn_code { Few, MachineSketch, Shallow, machine_code_of }
+import ./helpers/interpreter { EmptyRegister, evaluate, run, run_with_registers, sample_inputs }
+import ./helpers/words { Code, MachineCode, parse_with_registers }
 
 fn trees(source: Str, max_nesting: Nesting = deepest_nesting) -> Text {
   opened = machine_code_to_trees(parse_with_registers(source), max_nesting)

@@ -1,9 +1,10 @@
 // Inputs that begin the results in order are left where they lie.
 import stacktrees { Expression, Machine, Trees, to_code, to_machine_code, to_trees }
-import ./hand_built { Move, written }
-import ./machine { evaluate, run, sample_inputs }
-import ./to_registers { bare, code_for }
-import ./words { Few, Word, call, parse, parse_with_registers }
+import ./helpers/conversions { bare, code_for }
+import ./helpers/drawn_code { Few }
+import ./helpers/drawn_trees { Move, written }
+import ./helpers/interpreter { evaluate, run, sample_inputs }
+import ./helpers/words { Word, call, parse, parse_with_registers }
 
 fn returning(input_count: Size, results: [Expression<Word>]) -> Trees<Word> {
   Trees { input_count, statements: [], results: copy results }

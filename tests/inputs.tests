@@ -1,8 +1,7 @@
-import stacktrees { MachineInstruction, Signature, inputs_needed, machine_inputs_needed }
-import ./machine { Underflow, run, run_with_registers, sample_inputs }
-import ./words {
-  Code, MachineSketch, Sketch, Word, code_of, machine_code_of, parse, parse_with_registers,
-}
+import stacktrees { MachineInstruction, inputs_needed, machine_inputs_needed }
+import ./helpers/drawn_code { MachineSketch, Sketch, code_of, machine_code_of }
+import ./helpers/interpreter { Underflow, run, run_with_registers, sample_inputs }
+import ./helpers/words { many_calls, parse, parse_with_registers }
 
 fn inputs_of(source: Str) -> Int { inputs_needed(parse(source)) }
 
@@ -26,10 +25,6 @@ test "code runs on the inputs that it's said to need, and not on fewer" (sketche
   if count > 0 {
     expect run(code, sample_inputs(count - 1)) fails Underflow {}
   }
-}
-
-pub fn many_calls(takes: Size, gives: Size) -> Code {
-  List.filled(200, :apply(Word { name: "huge", shape: Signature { takes, gives } }))
 }
 
 test "code whose counts add up to more than an Int holds still gets an answer" {

@@ -1,5 +1,5 @@
 import stacktrees { Expression, Signature, Statement, Trees, to_trees }
-import ./words { Word, call, parse, parse_with_registers, word }
+import ./helpers/words { Word, call, parse, parse_with_registers, word }
 
 test "a constant has no parentheses, and any other call does" {
   expect "{call("add", [call("3"), call("neg", [call("read")])])}" == "add(3, neg(read()))"

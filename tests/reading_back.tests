@@ -1,7 +1,7 @@
 // Reads printed expressions back as a person would, so two that differ can't look the same.
 import scan
 import stacktrees { Expression, Signature }
-import ./words { Word }
+import ./helpers/words { Word, call }
 
 // An operation's name is a stem, some digits and perhaps a letter, so many are close to the names
 // that the package makes up.

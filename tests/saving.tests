@@ -5,7 +5,7 @@ import stacktrees {
   Expression, Instruction, MachineInstruction, Operation, Signature, Statement, Trees, to_code,
   to_trees,
 }
-import ./words { Word, call, parse, parse_with_registers, word }
+import ./helpers/words { Word, call, parse, parse_with_registers, word }
 
 type Format = json | bytes
 

@@ -1,7 +1,7 @@
 // A value isn't stored just to be loaded straight back.
 import stacktrees { TooFewRegisters, machine_code_to_trees, to_machine_code, to_trees }
-import ./to_registers { bare, code_for, on_stack }
-import ./words { parse, parse_with_registers }
+import ./helpers/conversions { bare, code_for, on_stack }
+import ./helpers/words { parse, parse_with_registers }
 
 test "a store and the load straight after it are left out" {
   trees = to_trees(parse("swap 1 add swap 1 add"))

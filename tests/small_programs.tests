@@ -1,8 +1,9 @@
 // Tries every short program, since the mistakes to fear need only a few instructions in a rare
 // order.
 import stacktrees { Expression, Nesting, to_code, to_trees }
-import ./machine { evaluate, nesting_of, run, sample_inputs }
-import ./words { Code, Shallow, Sketch, Word, code_of, parse }
+import ./helpers/drawn_code { Shallow, Sketch, code_of }
+import ./helpers/interpreter { evaluate, nesting_of, run, sample_inputs }
+import ./helpers/words { Code, Word, parse }
 
 const alphabet = "1 neg sub divmod read load print tick drop dup swap rot"
 

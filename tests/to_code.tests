@@ -1,8 +1,7 @@
-import stacktrees {
-  Expression, InvalidTrees, Nesting, Statement, Trees, inputs_needed, to_code, to_trees,
-}
-import ./machine { evaluate, run, sample_inputs }
-import ./words { Code, Sketch, Word, call, code_of, parse }
+import stacktrees { InvalidTrees, Nesting, Statement, Trees, inputs_needed, to_code, to_trees }
+import ./helpers/drawn_code { Sketch, code_of }
+import ./helpers/interpreter { evaluate, run, sample_inputs }
+import ./helpers/words { Code, Word, call, parse }
 
 fn round_trip(source: Str) -> Code { to_code(to_trees(parse(source))) }
 

@@ -1,21 +1,10 @@
 import stacktrees {
-  Expression, InvalidTrees, Machine, Statement, TooFewRegisters, Trees, machine_code_to_trees,
-  to_code, to_machine_code, to_trees,
+  InvalidTrees, Machine, Statement, TooFewRegisters, Trees, machine_code_to_trees, to_machine_code,
 }
-import ./words { MachineCode, Word, call, parse, parse_with_registers }
+import ./helpers/conversions { bare, code_for, on_stack }
+import ./helpers/words { Word, call, parse_with_registers }
 
 const trillion = 1_000_000_000_000
-
-pub fn code_for(source: Str, machine: Machine) -> MachineCode {
-  to_machine_code(to_trees(parse(source)), machine)
-}
-
-pub fn bare(register_count: Size) -> Machine { Machine { register_count } }
-
-// Puts numbers in front of the code, and shows what it does with them.
-pub fn on_stack(numbers: Str, code: MachineCode) -> Text {
-  "{machine_code_to_trees(parse_with_registers(numbers) + code)}".replace("\n", "; ")
-}
 
 test "a subtraction in reverse takes a swap, or two registers" {
   expect code_for("swap sub", Machine { has_swap: true }) == parse_with_registers("swap sub")

@@ -1,6 +1,7 @@
 import stacktrees { Expression, Nesting, deepest_nesting, inputs_needed, to_trees }
-import ./machine { evaluate, nesting_of, run, sample_inputs }
-import ./words { Shallow, Sketch, Word, code_of, parse }
+import ./helpers/drawn_code { Shallow, Sketch, code_of }
+import ./helpers/interpreter { evaluate, nesting_of, run, sample_inputs }
+import ./helpers/words { Word, parse }
 
 fn trees(source: Str, max_nesting: Nesting = deepest_nesting) -> Text {
   "{to_trees(parse(source), max_nesting)}".replace("\n", "; ")

@@ -2,9 +2,9 @@ import stacktrees {
   MachineInstruction, inputs_needed, machine_inputs_needed, machine_values_held, to_code, to_trees,
   values_held,
 }
-import ./inputs { many_calls }
-import ./machine { run, run_with_registers, sample_inputs }
-import ./words { Few, MachineSketch, Sketch, code_of, machine_code_of, parse, parse_with_registers }
+import ./helpers/drawn_code { Few, MachineSketch, Sketch, code_of, machine_code_of }
+import ./helpers/interpreter { run, run_with_registers, sample_inputs }
+import ./helpers/words { many_calls, parse, parse_with_registers }
 
 fn values_of(source: Str) -> Int { values_held(parse(source)) }
 

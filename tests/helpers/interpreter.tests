@@ -1,4 +1,4 @@
-// A plain stack machine, which says what code and trees should do. It calls nothing of the
+// A plain interpreter, which says what code and trees should do. It calls nothing of the
 // package's.
 import stacktrees { Expression, Instruction, MachineInstruction, Trees }
 import ./words { Word }
@@ -6,7 +6,7 @@ import ./words { Word }
 pub data Call { name: Text, arguments: List<u64> }
 
 // What a run left behind. `computed` lists the calls that have no side effects.
-pub data Machine { stack: List<u64>, effects: List<Call> = [], computed: List<Call> = [] }
+pub data Outcome { stack: List<u64>, effects: List<Call> = [], computed: List<Call> = [] }
 
 pub data Underflow {}
 
@@ -17,27 +17,27 @@ pub data Malformed {}
 // Returns a stack of values that all differ.
 pub fn sample_inputs(count: Int) -> List<u64> { List.filled_by(count, at => mix(1, u64(at))) }
 
-pub fn run(code: [Instruction<Word>], inputs: [u64]) -> Machine {
-  var machine = Machine { stack: copy inputs }
-  for instruction in code { machine.step(instruction) }
-  machine
+pub fn run(code: [Instruction<Word>], inputs: [u64]) -> Outcome {
+  var outcome = Outcome { stack: copy inputs }
+  for instruction in code { outcome.step(instruction) }
+  outcome
 }
 
-pub fn run_with_registers(code: [MachineInstruction<Word>], inputs: [u64]) -> Machine {
-  var machine = Machine { stack: copy inputs }, registers = Map<Size, u64>()
+pub fn run_with_registers(code: [MachineInstruction<Word>], inputs: [u64]) -> Outcome {
+  var outcome = Outcome { stack: copy inputs }, registers = Map<Size, u64>()
   for position, instruction in code {
     match instruction {
-      :plain(plain) => machine.step(plain)
-      :store(register) => registers[register] = machine.remove(0)
+      :plain(plain) => outcome.step(plain)
+      :store(register) => registers[register] = outcome.remove(0)
       :load(register) =>
-        machine.stack.push(registers.get(register) else fail EmptyRegister { register, position })
+        outcome.stack.push(registers.get(register) else fail EmptyRegister { register, position })
     }
   }
 
-  machine
+  outcome
 }
 
-fn Machine.step(edit self, instruction: Instruction<Word>) {
+fn Outcome.step(edit self, instruction: Instruction<Word>) {
   match instruction {
     :apply(word) => {
       var arguments = List<u64>()
@@ -55,10 +55,10 @@ fn Machine.step(edit self, instruction: Instruction<Word>) {
   }
 }
 
-pub fn evaluate(trees: Trees<Word>, inputs: [u64]) -> Machine {
-  var machine = Machine { stack: [] }, temporaries = Map<Size, u64>()
+pub fn evaluate(trees: Trees<Word>, inputs: [u64]) -> Outcome {
+  var outcome = Outcome { stack: [] }, temporaries = Map<Size, u64>()
   for statement in trees.statements {
-    values = machine.values_of(statement.value, inputs, temporaries)
+    values = outcome.values_of(statement.value, inputs, temporaries)
     if values.size != statement.targets.size { fail Malformed {} }
     for at, target in statement.targets {
       number = target else continue
@@ -67,8 +67,8 @@ pub fn evaluate(trees: Trees<Word>, inputs: [u64]) -> Machine {
     }
   }
 
-  results = machine.value_of_each(trees.results, inputs, temporaries)
-  Machine { ..machine, stack: results }
+  results = outcome.value_of_each(trees.results, inputs, temporaries)
+  Outcome { ..outcome, stack: results }
 }
 
 // Returns how many calls enclose one another at the deepest point. A leaf doesn't count.
@@ -87,7 +87,7 @@ fn deepest_of(expressions: [Expression<Word>]) -> Int {
   deepest
 }
 
-fn Machine.values_of(
+fn Outcome.values_of(
   edit self,
   expression: Expression<Word>,
   inputs: [u64],
@@ -104,7 +104,7 @@ fn Machine.values_of(
   }
 }
 
-fn Machine.value_of_each(
+fn Outcome.value_of_each(
   edit self,
   expressions: [Expression<Word>],
   inputs: [u64],
@@ -121,7 +121,7 @@ fn Machine.value_of_each(
 
 // Each result is a hash of the call, and for a side effect, of how many came before it. So a wrong
 // operation, argument or order shows in the values.
-fn Machine.call(edit self, word: Word, arguments: [u64]) -> List<u64> {
+fn Outcome.call(edit self, word: Word, arguments: [u64]) -> List<u64> {
   var hash: u64 = 2
   for byte in word.name.bytes { hash = mix(hash, byte) }
   for argument in arguments { hash = mix(hash, argument) }
@@ -136,17 +136,17 @@ fn Machine.call(edit self, word: Word, arguments: [u64]) -> List<u64> {
   List.filled_by(word.shape.gives, at => mix(hash, u64(at)))
 }
 
-fn Machine.remove(edit self, depth: Int) -> u64 {
+fn Outcome.remove(edit self, depth: Int) -> u64 {
   if depth >= @stack.size { fail Underflow {} }
   @stack.remove(@stack.size - 1 - depth)
 }
 
-fn Machine.pick(edit self, depth: Int) {
+fn Outcome.pick(edit self, depth: Int) {
   value = @stack.get(@stack.size - 1 - depth) else fail Underflow {}
   @stack.push(value)
 }
 
-fn Machine.roll(edit self, depth: Int) {
+fn Outcome.roll(edit self, depth: Int) {
   value = @remove(depth)
   @stack.push(value)
 }
