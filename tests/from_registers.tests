@@ -11,7 +11,7 @@ fn trees(source: Str, max_nesting: Nesting = deepest_nesting) -> Text {
   "{opened.input_count} in: {opened}".replace("\n", "; ")
 }
 
-test "stores and loads vanish, and the old rules decide what's named" {
+test "stores and loads vanish, and never cause a name by themselves" {
   expect trees("read store:5 2 load:5 load:5 mul add")
     == "0 in: t0 = read(); return add(2, mul(t0, t0))"
   expect trees("read store:0 read print load:0") == "0 in: t0 = read(); print(read()); return t0"

@@ -5,7 +5,7 @@ import ./helpers/drawn_code { Shallow, Sketch, code_of }
 import ./helpers/interpreter { evaluate, nesting_of, run, sample_inputs }
 import ./helpers/words { Code, Word, parse }
 
-const alphabet = "1 neg sub divmod read load print tick drop dup swap rot"
+const alphabet = "1 neg sub divmod read peek print tick drop dup swap rot"
 
 // Calls `check` with each program of `length` instructions that starts with `start`.
 fn for_each_program<E>(start: Code, length: Int, check: fn(Code) fails E) fails E {
@@ -52,7 +52,7 @@ test "so does every program of four, when little or nothing may be nested" {
 
 test "no name could be replaced by its expression without changing the side effects" {
   set_time_limit(120s)
-  start = parse(each("read read", "read load", "1 load"))
+  start = parse(each("read read", "read peek", "1 peek"))
   for_each_program(start, 6, code => check_names_are_needed(code, 1000))
 }
 

@@ -42,9 +42,9 @@ test "trees that were written by hand may use any numbers, aliases and unused na
       Statement { targets: [90], value: :input(2) },
       Statement { targets: [5, 4], value: call("divmod", [:temporary(90), call("read")]) },
       Statement { targets: [none], value: :temporary(4) },
-      Statement { targets: [], value: call("store", [:input(0), :temporary(4)]) },
+      Statement { targets: [], value: call("poke", [:input(0), :temporary(4)]) },
     ],
-    results: [:temporary(4), call("load", [:temporary(90)]), :input(0)],
+    results: [:temporary(4), call("peek", [:temporary(90)]), :input(0)],
   }
 
   expect run(to_code(trees), sample_inputs(3)) == evaluate(trees, sample_inputs(3))

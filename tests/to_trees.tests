@@ -30,7 +30,7 @@ test "a duplicated result is named, if both copies are used" {
 test "a side effect is named where nesting it would change the order" {
   expect trees("read key swap sub") == "t0 = read(); return sub(key(), t0)"
   expect trees("read key swap") == "t0 = read(); return key(), t0"
-  expect trees("dup load swap 0 store") == "t0 = load(in0); store(in0, 0); return t0"
+  expect trees("dup peek swap 0 poke") == "t0 = peek(in0); poke(in0, 0); return t0"
   expect trees("read neg tick") == "t0 = read(); tick(); return neg(t0)"
   expect trees("read key dup mul add") == "t0 = read(); t1 = key(); return add(t0, mul(t1, t1))"
 }
@@ -56,7 +56,7 @@ test "an expression that would be too deep is split" {
 }
 
 test "a long chain is nested right up to the limit" {
-  link = each("neg ", "load ", "1 add ", "1 swap sub ", "read swap sub ", "1 swap 2 clamp ")
+  link = each("neg ", "peek ", "1 add ", "1 swap sub ", "read swap sub ", "1 swap 2 clamp ")
   max_nesting = Nesting(each(1, 2, 7, 999, 1000))
   expect nesting_of(to_trees(parse(link.repeat(2001) + each("", "print")), max_nesting))
     == max_nesting

@@ -27,8 +27,8 @@ pub fn word(name: Str) -> Word {
     "read" | "key" => Signature { takes: 0, gives: 1, has_side_effects: true }
     "mouse" => Signature { takes: 0, gives: 2, has_side_effects: true }
     "print" => Signature { takes: 1, gives: 0, has_side_effects: true }
-    "load" => Signature { takes: 1, gives: 1, has_side_effects: true }
-    "store" => Signature { takes: 2, gives: 0, has_side_effects: true }
+    "peek" => Signature { takes: 1, gives: 1, has_side_effects: true }
+    "poke" => Signature { takes: 2, gives: 0, has_side_effects: true }
     else => if name.to_int() is none {
       panic("no such word")
     } else {
@@ -55,7 +55,7 @@ fn instruction(token: Str) -> Instruction<Word> {
   }
 }
 
-// Reads code such as "store:0 1 load:0 add". Without a number, load and store are operations.
+// Reads code such as "store:0 1 load:0 add".
 pub fn parse_with_registers(source: Str) -> MachineCode {
   source.words().map(token => machine_instruction(token))
 }
