@@ -2,13 +2,15 @@ import stacktrees {
   LoadBeforeStore, Nesting, deepest_nesting, inputs_needed, machine_code_to_trees,
   machine_inputs_needed, to_trees,
 }
-import ./helpers/drawn_code { Few, MachineSketch, Shallow, machine_code_of }
+import ./helpers/checks { expect_same_with_no_extra_work }
+import ./helpers/conversions { one_line }
+import ./helpers/drawn_code { MachineSketch, Shallow, Stray, machine_code_of, with_stray_loads }
 import ./helpers/interpreter { EmptyRegister, evaluate, run, run_with_registers, sample_inputs }
 import ./helpers/words { Code, MachineCode, parse_with_registers }
 
 fn trees(source: Str, max_nesting: Nesting = deepest_nesting) -> Text {
   opened = machine_code_to_trees(parse_with_registers(source), max_nesting)
-  "{opened.input_count} in: {opened}".replace("\n", "; ")
+  "{opened.input_count} in: {one_line(opened)}"
 }
 
 test "stores and loads vanish, and never cause a name by themselves" {
@@ -54,10 +56,9 @@ test "so it is in code whose inputs wouldn't fit in memory" {
 
 test "code with stray loads is refused exactly where a machine would stop" (
   sketches: List<MachineSketch>,
-  strays: [(u8, Few); 2],
+  strays: [Stray; 2],
 ) {
-  var code = machine_code_of(sketches)
-  for (at, register) in strays { code.insert(at % (code.size + 1), :load(register)) }
+  code = with_stray_loads(sketches, strays)
   _ = run_with_registers(code, sample_inputs(machine_inputs_needed(code))) catch EmptyRegister(e) {
     expect machine_code_to_trees(code) fails LoadBeforeStore(refusal)
       and (refusal.register, refusal.position) == (e.register, e.position)
@@ -73,10 +74,7 @@ test "the trees do what the code does" (sketches: List<MachineSketch>, max_nesti
   expect opened.input_count == machine_inputs_needed(code)
 
   inputs = sample_inputs(opened.input_count)
-  expected = run_with_registers(code, inputs)
-  actual = evaluate(opened, inputs)
-  expect actual.stack == expected.stack and actual.effects == expected.effects
-  expect Set.of(actual.computed.map(call => call.name)).size == actual.computed.size
+  expect_same_with_no_extra_work(evaluate(opened, inputs), run_with_registers(code, inputs))
 }
 
 test "they're the trees of the same code with shuffles in place of its registers" (

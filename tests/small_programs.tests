@@ -1,6 +1,7 @@
 // Tries every short program, since the mistakes to fear need only a few instructions in a rare
 // order.
 import stacktrees { Expression, Nesting, to_code, to_trees }
+import ./helpers/checks { expect_same_with_no_extra_work }
 import ./helpers/drawn_code { Shallow, Sketch, code_of }
 import ./helpers/interpreter { evaluate, nesting_of, run, sample_inputs }
 import ./helpers/words { Code, Word, parse }
@@ -30,10 +31,8 @@ fn check_both_ways(code: Code, max_nesting: Nesting) {
   expect nesting_of(trees) <= max_nesting
 
   inputs = sample_inputs(trees.input_count)
-  expected = run(code, inputs)
   actual = evaluate(trees, inputs)
-  expect actual.stack == expected.stack and actual.effects == expected.effects
-  expect Set.of(actual.computed.map(call => call.name)).size == actual.computed.size
+  expect_same_with_no_extra_work(actual, run(code, inputs))
   expect run(to_code(trees), inputs) == actual
 }
 

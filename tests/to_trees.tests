@@ -1,10 +1,12 @@
 import stacktrees { Expression, Nesting, deepest_nesting, inputs_needed, to_trees }
+import ./helpers/checks { expect_same_with_no_extra_work }
+import ./helpers/conversions { one_line }
 import ./helpers/drawn_code { Shallow, Sketch, code_of }
 import ./helpers/interpreter { evaluate, nesting_of, run, sample_inputs }
 import ./helpers/words { Word, parse }
 
 fn trees(source: Str, max_nesting: Nesting = deepest_nesting) -> Text {
-  "{to_trees(parse(source), max_nesting)}".replace("\n", "; ")
+  one_line(to_trees(parse(source), max_nesting))
 }
 
 test "values that are used once are nested" {
@@ -68,11 +70,7 @@ test "the trees do what the code does" (sketches: List<Sketch>, max_nesting: Nes
   expect recovered.input_count == inputs_needed(code)
 
   inputs = sample_inputs(recovered.input_count)
-  expected = run(code, inputs)
-  actual = evaluate(recovered, inputs)
-  expect actual.stack == expected.stack and actual.effects == expected.effects
-  expect Set.of(actual.computed.map(call => call.name)).size == actual.computed.size
-  expect actual.computed.all(call => expected.computed.has(call))
+  expect_same_with_no_extra_work(evaluate(recovered, inputs), run(code, inputs))
 }
 
 test "statements are calls that matter, and names are used and numbered in order" (

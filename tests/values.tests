@@ -2,7 +2,7 @@ import stacktrees {
   MachineInstruction, inputs_needed, machine_inputs_needed, machine_values_held, to_code, to_trees,
   values_held,
 }
-import ./helpers/drawn_code { Few, MachineSketch, Sketch, code_of, machine_code_of }
+import ./helpers/drawn_code { MachineSketch, Sketch, Stray, code_of, with_stray_loads }
 import ./helpers/interpreter { run, run_with_registers, sample_inputs }
 import ./helpers/words { many_calls, parse, parse_with_registers }
 
@@ -49,10 +49,9 @@ test "the count is the highest that a real stack gets" (sketches: List<Sketch>) 
 
 test "so it is with registers, even if they're loaded too soon" (
   sketches: List<MachineSketch>,
-  strays: List<(u8, Few)>,
+  strays: List<Stray>,
 ) {
-  var code = machine_code_of(sketches)
-  for (at, register) in strays { code.insert(at % (code.size + 1), :load(register)) }
+  code = with_stray_loads(sketches, strays)
 
   // This gives every register a value, and leaves the stack as it was.
   setup = parse_with_registers("1 store:0 1 store:1 1 store:2 1 store:3")

@@ -10,9 +10,11 @@ pub fn code_for(source: Str, machine: Machine) -> MachineCode {
 
 pub fn bare(register_count: Size) -> Machine { Machine { register_count } }
 
+pub fn one_line(trees: Trees<Word>) -> Text { "{trees}".replace("\n", "; ") }
+
 // Puts numbers in front of the code, and shows what it does with them.
 pub fn on_stack(numbers: Str, code: MachineCode) -> Text {
-  "{machine_code_to_trees(parse_with_registers(numbers) + code)}".replace("\n", "; ")
+  one_line(machine_code_to_trees(parse_with_registers(numbers) + code))
 }
 
 pub fn refusal_of(trees: Trees<Word>) -> InvalidTrees? {

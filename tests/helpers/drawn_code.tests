@@ -66,6 +66,15 @@ pub fn machine_code_of(sketches: [MachineSketch]) -> MachineCode {
   code
 }
 
+// A position and a register, for a load that may come before any store to it.
+pub type Stray = (u8, Few)
+
+pub fn with_stray_loads(sketches: [MachineSketch], strays: [Stray]) -> MachineCode {
+  var code = machine_code_of(sketches)
+  for (at, register) in strays { code.insert(at % (code.size + 1), :load(register)) }
+  code
+}
+
 fn numbered(at: Int, takes: Size, gives: Size, has_side_effects: Bool) -> Instruction<Word> {
   :apply(Word { name: "op{at}", shape: Signature { takes, gives, has_side_effects } })
 }
