@@ -1,7 +1,7 @@
 // A small stack language for the tests.
 import bytes { Bytes }
 import json { Json }
-import stacktrees { Expression, Instruction, MachineInstruction, Operation, Signature }
+import stacktrees { Expression, Instruction, MachineInstruction, Operation, Signature, Trees }
 
 pub data Word is Json, Bytes { name: Text, shape: Signature }
 
@@ -74,4 +74,8 @@ pub fn call(name: Str, arguments: [Expression<Word>] = []) -> Expression<Word> {
 
 pub fn many_calls(takes: Size, gives: Size) -> Code {
   List.filled(200, :apply(Word { name: "huge", shape: Signature { takes, gives } }))
+}
+
+pub fn returning(input_count: Size, results: [Expression<Word>]) -> Trees<Word> {
+  Trees { input_count, statements: [], results: copy results }
 }

@@ -1,5 +1,5 @@
-// Opens words whose signatures are worked out from their bodies. If each level asked for a
-// signature even twice, the fortieth would ask for the first one's a trillion times.
+// Each signature is asked for once. These words work theirs out from their bodies, so if each level
+// asked even twice, the fortieth would ask for the first one's a trillion times.
 import stacktrees {
   Instruction, MachineInstruction, Operation, Signature, Trees, inputs_needed,
   machine_code_to_trees, machine_inputs_needed, machine_values_held, to_trees, values_held,

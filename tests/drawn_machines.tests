@@ -1,4 +1,4 @@
-// Tries drawn trees on drawn machines, against slow and plain versions of the rules.
+// Gives `to_machine_code` drawn trees and machines, against slow and plain versions of the rules.
 import stacktrees {
   Expression, InvalidTrees, Machine, MachineInstruction, TooFewRegisters, Trees,
   machine_code_to_trees, to_code, to_machine_code, to_trees,
