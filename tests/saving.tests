@@ -5,7 +5,7 @@ import stacktrees {
   Expression, Instruction, MachineInstruction, Operation, Signature, Statement, Trees, to_code,
   to_trees,
 }
-import ./helpers/words { Word, call, parse, parse_with_registers, word }
+import ./helpers/words { MachineCode, Word, call, parse, parse_with_registers, word }
 
 type Format = json | bytes
 
@@ -51,6 +51,13 @@ test "the names that formulas are saved under stay as they are" {
   trees = `{"input_count":1,"statements":[{"targets":[0],"value":{"call":[{"value":7},[]]}}],`
     + `"results":[{"input":0},{"temporary":0}]}`
   expect json.encode_deep(json.decode<Trees<Number>>(trees)) == trees
+}
+
+test "so do the bytes that they're saved as" {
+  code = parse_with_registers("store:2 load:2 dup")
+  saved: List<u8> = [99, 193, 201, 123, 2, 193, 238, 191, 2, 193, 217, 236, 192, 22, 33]
+  expect bytes.encode(code) == saved
+  expect bytes.try_decode<MachineCode>(saved) == code
 }
 
 test "a long sum can be saved if it's nested less deeply than usual" {

@@ -1,11 +1,12 @@
 import stacktrees {
-  Expression, InvalidTrees, Nesting, Statement, Trees, inputs_needed, to_code, to_trees,
+  Expression, InvalidTrees, Nesting, Statement, Trees, inputs_needed, to_code, to_machine_code,
+  to_trees,
 }
-import ./helpers/conversions { refusal_of }
+import ./helpers/conversions { bare, refusal_of }
 import ./helpers/drawn_code { Few, Sketch, code_of }
 import ./helpers/drawn_trees { Move, Slip, slipped, written }
 import ./helpers/interpreter { Malformed, evaluate, run, sample_inputs }
-import ./helpers/words { Code, Word, call, parse, returning, word }
+import ./helpers/words { Code, Word, call, parse, parse_with_registers, returning, word }
 
 fn round_trip(source: Str) -> Code { to_code(to_trees(parse(source))) }
 
@@ -37,6 +38,13 @@ test "work that makes no difference doesn't come back" {
   expect round_trip("1 2 add drop") == []
   expect round_trip("1 2 swap sub") == parse("2 1 sub")
   expect round_trip("read dup drop") == parse("read")
+  expect round_trip("1 nop sink 2") == parse("2")
+  expect round_trip("read nop sink") == parse("read drop")
+}
+
+test "an operation without side effects may come back later than it was" {
+  expect round_trip("read key add tick") == parse("read key tick add")
+  expect round_trip("1 7 2 divmod add add") == parse("7 2 divmod 1 rot rot add add")
 }
 
 test "the code does exactly what the trees do" (sketches: List<Sketch>, max_nesting: Nesting) {
@@ -71,6 +79,13 @@ test "trees that were written by hand may use any numbers, aliases and unused na
   }
 
   expect run(to_code(trees), sample_inputs(3)) == evaluate(trees, sample_inputs(3))
+}
+
+test "a statement runs even if nothing uses it, on a bare machine too" {
+  unused = Statement { targets: [5], value: call("add", [call("1"), call("2")]) }
+  trees = Trees<Word> { input_count: 0, statements: [unused], results: [call("3")] }
+  expect to_code(trees) == parse("1 2 add drop 3")
+  expect to_machine_code(trees, bare(0)) == parse_with_registers("1 2 add drop 3")
 }
 
 test "invalid trees give no code" {
@@ -148,6 +163,16 @@ test "only the inputs that begin the results in order stay" {
   expect to_code(returning(1, [:input(0), call("1"), :input(0)])) == parse("1 over")
   expect to_code(returning(4, [:input(0), :input(1), :input(3), :input(2)])) == parse("swap")
   expect to_code(returning(4, [:input(1), :input(2), :input(3), :input(0)])) == parse("roll:3")
+}
+
+test "an input that's a result under another name may move" {
+  trees = Trees<Word> {
+    input_count: 1,
+    statements: [Statement { targets: [0], value: :input(0) }],
+    results: [:temporary(0), call("1"), :temporary(0)],
+  }
+
+  expect to_code(trees) == parse("dup 1 rot")
 }
 
 test "no instruction moves an input that's in place, whatever else uses it" (

@@ -1,6 +1,6 @@
 import stacktrees {
-  InvalidTrees, Machine, Statement, TooFewRegisters, Trees, machine_code_to_trees, to_machine_code,
-  to_trees,
+  InvalidTrees, Machine, MachineInstruction, Statement, TooFewRegisters, Trees,
+  machine_code_to_trees, to_code, to_machine_code, to_trees,
 }
 import ./helpers/conversions { bare, code_for, on_stack }
 import ./helpers/words { Word, call, parse, parse_with_registers, returning }
@@ -52,6 +52,34 @@ test "code with registers stores even the inputs that begin the results in order
     == parse_with_registers("store:0 store:1 load:1 load:0 load:1 add")
   expect to_machine_code(trees, Machine { has_over: true, register_count: 2 })
     == parse_with_registers("over add")
+}
+
+test "an input that's in place counts toward the registers that are enough" {
+  trees = returning(3, [:input(0), :input(2)])
+  expect to_code(trees) == parse("swap drop")
+  expect to_machine_code(trees, bare(1)) == parse_with_registers("store:0 drop load:0")
+  expect to_machine_code(trees, bare(0)) fails TooFewRegisters { enough: 2 }
+}
+
+test "a pick that's too deep takes a register for each value" {
+  expect code_for("pick:9 add", Machine {
+    deepest_pick: 8,
+    register_count: 9,
+  }) fails TooFewRegisters { enough: 10 }
+
+  stores = List.filled_by(10, register => MachineInstruction<Word>.store(register))
+  loads = List.filled_by(10, register => MachineInstruction<Word>.load(register))
+  expect code_for("pick:9 add", Machine { deepest_pick: 8, register_count: 10 })
+    == stores + loads.reversed() + parse_with_registers("load:9 add")
+}
+
+test "code that had no shuffle may come back needing a shuffle, or registers" {
+  source = "1 7 2 divmod add add"
+  expect code_for(source, Machine { has_rot: true })
+    == parse_with_registers("7 2 divmod 1 rot rot add add")
+  expect code_for(source, bare(2))
+    == parse_with_registers("7 2 divmod store:0 store:1 1 load:1 load:0 add add")
+  expect code_for(source, bare(1)) fails TooFewRegisters { enough: 2 }
 }
 
 test "one register serves one temporary after another" {

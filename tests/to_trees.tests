@@ -44,6 +44,12 @@ test "a dropped result keeps its side effects, and nothing else" {
   expect trees("divmod drop drop") == "return"
 }
 
+test "an operation that gives nothing is left out, unless it has side effects" {
+  expect trees("1 nop sink 2") == "return 2"
+  expect trees("read nop sink") == "_ = read(); return"
+  expect trees("read key add tick") == "t0 = read(); t1 = key(); tick(); return add(t0, t1)"
+}
+
 test "a call with several results has a statement" {
   expect trees("divmod sub") == "t0, t1 = divmod(in0, in1); return sub(t0, t1)"
   expect trees("divmod swap drop") == "_, t0 = divmod(in0, in1); return t0"

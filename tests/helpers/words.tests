@@ -19,6 +19,8 @@ pub type MachineCode = List<MachineInstruction<Word>>
 
 pub fn word(name: Str) -> Word {
   shape = match name {
+    "nop" => Signature { takes: 0, gives: 0 }
+    "sink" => Signature { takes: 1, gives: 0 }
     "neg" | "sqrt" => Signature { takes: 1, gives: 1 }
     "add" | "sub" | "mul" => Signature { takes: 2, gives: 1 }
     "clamp" => Signature { takes: 3, gives: 1 }
