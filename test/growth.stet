@@ -2,29 +2,8 @@
 // instructions, and is timed against a plain sum of the same length, so the machine's speed cancels
 // out.
 import random
-import stacktrees { Instruction, Machine, MachineInstruction, Operation, Signature }
-
-type Op = one | add | divmod | read | print
-
-Op is Operation {
-  fn signature(self) -> Signature {
-    match self {
-      :one => Signature { takes: 0, gives: 1 }
-      :add => Signature { takes: 2, gives: 1 }
-      :divmod => Signature { takes: 2, gives: 2 }
-      :read => Signature { takes: 0, gives: 1, has_side_effects: true }
-      :print => Signature { takes: 1, gives: 0, has_side_effects: true }
-    }
-  }
-}
-
-Op is Shown {
-  fn text(self) -> Text { @name }
-}
-
-type Code = List<Instruction<Op>>
-
-type MachineCode = List<MachineInstruction<Op>>
+import stacktrees { Machine, MachineInstruction }
+import ./programs { Code, MachineCode, repeated, repeated_with_registers }
 
 const trillion = 1_000_000_000_000
 
@@ -47,10 +26,12 @@ const alphabet: Code = [
   :roll(length),
 ]
 
-// Makes every call for code without registers, and then reads the package's own code back.
+// Counts the code's inputs and values, converts it to trees and back, and then opens and prints the
+// package's own code.
 fn time_of(pattern: Code) -> Duration {
-  code = List.filled_by(length, at => pattern[at % pattern.size])
+  code = repeated(pattern, length)
   start = Clock.monotonic()
+  if stacktrees.values_held(code) < stacktrees.inputs_needed(code) { panic("inputs are held too") }
   trees = stacktrees.to_trees(code)
   again = stacktrees.to_trees(stacktrees.to_code(trees))
   if "{again}".is_empty() { panic("trees always have a last line") }
@@ -60,8 +41,12 @@ fn time_of(pattern: Code) -> Duration {
 // The same, for code with registers, and a machine that has no shuffle but drop.
 fn machine_time_of(pattern: MachineCode) -> Duration {
   var code: MachineCode = [:store(trillion)]
-  code.append(List.filled_by(length, at => pattern[at % pattern.size]))
+  code.append(repeated_with_registers(pattern, length))
   start = Clock.monotonic()
+  if stacktrees.machine_values_held(code) < stacktrees.machine_inputs_needed(code) {
+    panic("inputs are held too")
+  }
+
   trees = stacktrees.machine_code_to_trees(code)
   again = stacktrees.machine_code_to_trees(stacktrees.to_machine_code(trees, Machine {
     register_count: trillion,

@@ -1,57 +1,46 @@
 // Converts programs of a million instructions to trees and back. Each has a shape that could make a
 // conversion overflow the stack, or take quadratic time.
 import random
-import stacktrees { Instruction, Machine, MachineInstruction, Operation, Signature }
-
-type Op = one | add | mul | read | print
-
-Op is Operation {
-  fn signature(self) -> Signature {
-    match self {
-      :one => Signature { takes: 0, gives: 1 }
-      :add | :mul => Signature { takes: 2, gives: 1 }
-      :read => Signature { takes: 0, gives: 1, has_side_effects: true }
-      :print => Signature { takes: 1, gives: 0, has_side_effects: true }
-    }
-  }
-}
-
-type Code = List<Instruction<Op>>
-
-type MachineCode = List<MachineInstruction<Op>>
+import stacktrees { Expression, Machine, MachineInstruction, Trees }
+import ./programs { Code, MachineCode, Op, repeated, repeated_with_registers }
 
 const million = 1_000_000
 
 // Each shape takes a second or two at most, and would take minutes in quadratic time.
 const time_limit = 30s
 
-fn repeated(part: Code, size: Int) -> Code { List.filled_by(size, at => part[at % part.size]) }
+// Returns what the work gives, if it keeps to the limit.
+fn timed<T: Owned, E>(title: Str, work: fn() -> T fails E) -> T fails E {
+  start = Clock.monotonic()
+  answer = work()
+  elapsed = Clock.monotonic() - start
+  Console.print("{title}: {elapsed}")
+  if elapsed > time_limit { panic("it took too long") }
+  answer
+}
 
 fn calls_of(code: Code) -> Int { code.count(instruction => instruction is :apply(_)) }
 
 fn convert(title: Str, code: Code, expected_statements: Int) {
-  start = Clock.monotonic()
-  trees = stacktrees.to_trees(code)
-  again = stacktrees.to_code(trees)
-  text = "{trees}"
-  elapsed = Clock.monotonic() - start
-  Console.print("{title}: {again.size} instructions and {text.size} bytes of text in {elapsed}")
+  (trees, again) = timed(title, () => {
+    opened = stacktrees.to_trees(code)
+    if "{opened}".is_empty() { panic("trees always have a last line") }
+    written = stacktrees.to_code(opened)
+    (opened, written)
+  })
+
   if trees.statements.size != expected_statements { panic("it has the wrong number of statements") }
   if calls_of(again) != calls_of(code) { panic("it has the wrong number of calls") }
-  if elapsed > time_limit { panic("it took too long") }
 }
 
 // Returns the code for a machine with no shuffle but drop, once that has opened as the same trees.
 fn convert_for_machine(title: Str, code: Code, register_count: Size) -> MachineCode {
-  start = Clock.monotonic()
-  trees = stacktrees.to_trees(code)
-  for_machine = stacktrees.to_machine_code(trees, Machine { register_count })
-  opened = stacktrees.machine_code_to_trees(for_machine)
-  elapsed = Clock.monotonic() - start
-  Console.print("{title}: {for_machine.size} instructions for a bare machine in {elapsed}")
-  if opened != trees { panic("it opens as other trees") }
-  if elapsed > time_limit { panic("it took too long") }
-  for_machine
+  timed(title, () => {
+    trees = stacktrees.to_trees(code)
+    for_machine = stacktrees.to_machine_code(trees, Machine { register_count })
+    if stacktrees.machine_code_to_trees(for_machine) != trees { panic("it opens as other trees") }
+    for_machine
+  })
 }
 
 fn print_squares_with_one_register() {
@@ -70,25 +59,21 @@ fn print_squares_with_one_register() {
     :plain(:apply(:print)),
   ]
 
-  expected = List.filled_by(count * square.size, at => square[at % square.size])
+  expected = repeated_with_registers(square, count * square.size)
   if convert_for_machine("squares", code, 1) != expected { panic("it doesn't print each square") }
 }
 
 // All but two of the inputs would be stored and then loaded in reverse, one pair inside another.
 fn swap_the_last_of_many_inputs() {
   count = million / 2
-  var results = List.filled_by(count, at => stacktrees.Expression<Op>.input(at))
+  var results = List.filled_by(count, at => Expression<Op>.input(at))
   results.swap(count - 2, count - 1)
-  trees = stacktrees.Trees<Op> { input_count: count, statements: [], results }
-  start = Clock.monotonic()
-  code = stacktrees.to_machine_code(trees, Machine { register_count: 2 })
-  elapsed = Clock.monotonic() - start
-  Console.print("one swap: {code.size} instructions for {count} inputs in {elapsed}")
+  trees = Trees<Op> { input_count: count, statements: [], results }
+  code = timed("one swap", () => stacktrees.to_machine_code(trees, Machine { register_count: 2 }))
   if code != [:store(0), :store(1), :load(0), :load(1)] { panic("it isn't just the swap") }
 
-  swapped = stacktrees.Trees<Op> { input_count: 2, statements: [], results: [:input(1), :input(0)] }
+  swapped = Trees<Op> { input_count: 2, statements: [], results: [:input(1), :input(0)] }
   if stacktrees.machine_code_to_trees(code) != swapped { panic("it doesn't open as the swap") }
-  if elapsed > time_limit { panic("it took too long") }
 }
 
 fn copy_the_first_of_many_inputs() {
@@ -102,15 +87,10 @@ fn open_huge_registers() {
   count = million / 2
   stores = List.filled_by(count, at => MachineInstruction<Op>.store(at << 36))
   loads = List.filled_by(count, at => MachineInstruction<Op>.load(at << 36))
-  start = Clock.monotonic()
-  trees = stacktrees.machine_code_to_trees(stores + loads)
-  elapsed = Clock.monotonic() - start
-  Console.print("huge registers: {trees.input_count} inputs in {elapsed}")
-  if trees.results != List.filled_by(count, at => stacktrees.Expression<Op>.input(count - 1 - at)) {
+  trees = timed("huge registers", () => stacktrees.machine_code_to_trees(stores + loads))
+  if trees.results != List.filled_by(count, at => Expression<Op>.input(count - 1 - at)) {
     panic("it doesn't reverse its inputs")
   }
-
-  if elapsed > time_limit { panic("it took too long") }
 }
 
 fn main() {
