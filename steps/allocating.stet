@@ -6,8 +6,7 @@ import ../meaning {
   work_of_machine_code,
 }
 import ../stacktrees { MachineInstruction, Operation }
-import ./emitting { a_start_runs }
-import ./flattening { Flat, Frame, Step, after_step, loads_of, run_steps, work_of_steps }
+import ./flat { Flat, Frame, Step, a_start_runs, after_step, loads_of, run_steps, work_of_steps }
 import ./needs { most_waiting, waiting_count }
 import ./sizes { to_size }
 

@@ -3,10 +3,13 @@
 // first few inputs may be kept, and then they never move, and are still there at the end.
 import ../meaning { State, leaves_in_place, moved_by, run, work_of_code }
 import ../stacktrees { Instruction, Operation }
-import ./flattening { Flat, Frame, above_inputs, after_step, loads_of, run_steps, work_of_steps }
+import ./flat {
+  Flat, Frame, a_start_runs, above_inputs, after_step, inputs_are_stored_first, loads_of, run_steps,
+  work_of_steps,
+}
 import ./sizes { to_size }
 import ./slots {
-  Positions, held, held_after_removal, held_after_store, held_at, only_first_held, first_stay,
+  Positions, first_stay, held, held_after_removal, held_after_store, held_at, only_first_held,
 }
 
 type Emitter<Op: Operation> {
@@ -188,33 +191,5 @@ spec fn Emitter.reaches(self, frame: Frame<Op>) -> Bool {
 spec fn Emitter.holds_only_needed(self) -> Bool {
   every slot, is_removed in @positions.is_removed {
     is_removed == (@kept_count <= slot < @stored_count and @loads_left.get(slot) == 0)
-  }
-}
-
-// If steps can be run, so can the first few, which fill no more slots than all of them do.
-pub proof fn a_start_runs<Op: Operation>(
-  steps: [flattening.Step<Op>],
-  input_count: Int,
-  count: Int,
-) {
-  require 0 <= count <= steps.size
-  decreases steps.size
-  claim if run_steps(steps, input_count) is some(last) {
-    run_steps(steps[..count], input_count) is some(frame) and frame.slots.size <= last.slots.size
-  }
-
-  if count < steps.size { a_start_runs(steps[..steps.size - 1], input_count, count) }
-}
-
-// Steps that begin with a store have the inputs in their first slots.
-proof fn inputs_are_stored_first<Op: Operation>(steps: [flattening.Step<Op>], input_count: Size) {
-  decreases steps.size
-  claim if steps.first() is some(:store) and run_steps(steps, input_count) is some(frame) {
-    input_count <= frame.slots.size
-      and identical(frame.slots[..input_count], meaning.inputs<Op>(input_count))
-  }
-
-  if steps.size > 0 {
-    inputs_are_stored_first(steps[..steps.size - 1], input_count)
   }
 }

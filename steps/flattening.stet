@@ -1,23 +1,15 @@
 // Checks trees, and lists their steps in the order that they're evaluated.
 import ../meaning {
-  Name, Scope, State, Value, after_statements, applied, begins_with_inputs, empty_scope,
-  enough_registers, evaluate, evaluate_each, evaluate_one, fits, is_nested_within, most_needed,
-  name_of, names_after, uses_from, uses_in_each, uses_in_one, with_targets, work_of_each,
-  work_of_one, work_of_statements, work_of_trees,
+  Name, Scope, State, Value, after_statements, begins_with_inputs, empty_scope, enough_registers,
+  evaluate, evaluate_each, evaluate_one, fits, is_nested_within, most_needed, name_of, names_after,
+  uses_from, uses_in_each, uses_in_one, with_targets, work_of_each, work_of_one, work_of_statements,
+  work_of_trees,
 }
 import ../stacktrees {
   Expression, InvalidTrees, Operation, Problem, Statement, Trees, deepest_nesting,
 }
+import ./flat { Flat, above_inputs, work_of_steps }
 import ./needs { most_waiting, totals_of, waiting_count }
-
-// The steps work on a stack of operands, which starts as the inputs, and on a list of slots.
-pub type Step<Op: Operation> =
-  | load(Size)  // Pushes a slot's value.
-  | apply(Op)
-  | store  // Moves all of the operands to new slots.
-
-// `loads` says how often each slot is loaded.
-pub data Flat<Op: Operation> { input_count: Size, steps: List<Step<Op>>, loads: List<Size> }
 
 type Flattener<Op: Operation> {
   flat: Flat<Op>,
@@ -249,99 +241,7 @@ fn Flattener.add_expression(edit self, expression: Expression<Op>, wanted: Size,
   }
 }
 
-fn Flat.add_load(edit self, slot: Size) {
-  proved require @is_sound() and slot < @loads.size
-  claim @extends(old self, :load(slot))
-  claim @loads == (old @loads).with_item_at(slot, (old @loads)[slot] + 1)
-
-  @steps.push(:load(slot))
-  @loads[slot] += 1
-}
-
-fn Flat.add_apply(edit self, op: Op) {
-  proved require @is_sound() and op.signature().takes <= @frame().operands.values.size
-  claim @extends(old self, :apply(op))
-
-  @steps.push(:apply(op))
-}
-
-fn Flat.add_store(edit self, operand_count: Size) {
-  proved require @is_sound() and operand_count == @frame().operands.values.size
-  claim @extends(old self, :store)
-
-  @steps.push(:store)
-  @loads.grow_by(operand_count, 0)
-}
-
 // The claims are written in terms of these definitions.
-
-pub spec data Frame<Op: Operation> { slots: List<Value<Op>>, operands: State<Op> }
-
-pub spec fn run_steps<Op: Operation>(steps: [Step<Op>], input_count: Int) -> Frame<Op>? {
-  if steps.size == 0 {
-    return Frame<Op> {
-      slots: [],
-      operands: State<Op> { values: meaning.inputs<Op>(input_count), effects: [] },
-    }
-  }
-
-  after_step(try run_steps(steps[..steps.size - 1], input_count), steps[steps.size - 1])
-}
-
-pub spec fn after_step<Op: Operation>(frame: Frame<Op>, step: Step<Op>) -> Frame<Op>? {
-  operands = frame.operands
-  match step {
-    :load(slot) => Frame {
-      ..frame,
-      operands: State { ..operands, values: operands.values + [try frame.slots.get(slot)] },
-    }
-    :apply(op) => Frame { ..frame, operands: try applied(operands, op) }
-    :store => Frame {
-      slots: frame.slots + operands.values,
-      operands: State { ..operands, values: [] },
-    }
-  }
-}
-
-pub spec fn loads_of<Op: Operation>(steps: [Step<Op>], slot: Int) -> Int {
-  steps.count(step => step is :load(loaded) and loaded == slot)
-}
-
-pub spec fn work_of_steps<Op: Operation>(steps: [Step<Op>]) -> [Op] {
-  if steps.size == 0 { return [] }
-  before = work_of_steps(steps[..steps.size - 1])
-  if steps[steps.size - 1] is :apply(op) { before + [op] } else { before }
-}
-
-// Where the steps end, if they can be run.
-pub spec fn Flat.frame(self) -> Frame<Op> {
-  run_steps(@steps, @input_count)
-    else Frame<Op> { slots: [], operands: State<Op> { values: [], effects: [] } }
-}
-
-// The state, with the first few inputs below its values.
-pub spec fn above_inputs<Op: Operation>(count: Int, state: State<Op>) -> State<Op> {
-  State { ..state, values: meaning.inputs<Op>(count) + state.values }
-}
-
-pub spec fn Flat.totals(self) -> [Int] { @loads.map(count => Int(count)) }
-
-pub spec fn Flat.is_sound(self) -> Bool {
-  run_steps(@steps, @input_count) is some(frame)
-    and @steps.first() is some(:store)
-    and frame.slots.size == @loads.size
-    and (every step in @steps {
-      if step is :load(slot) { slot < @loads.size }
-    })
-    and every slot, count in @loads { count == loads_of(@steps, slot) }
-}
-
-spec fn Flat.extends(self, before: Flat<Op>, step: Step<Op>) -> Bool {
-  @is_sound()
-    and @input_count == before.input_count
-    and identical(@steps, before.steps + [step])
-    and identical(after_step(before.frame(), step), some(@frame()))
-}
 
 spec fn Flattener.operands(self) -> State<Op> { @flat.frame().operands }
 

@@ -3,7 +3,7 @@
 // `totals` says how often each slot is loaded in all, by the steps so far and by those to come.
 import ../meaning { names_after, uses_from }
 import ../stacktrees { Operation, Trees }
-import ./flattening { Step, loads_of, run_steps }
+import ./flat { Step, loads_of, run_steps }
 
 // How many of the slots before `end` will be loaded again after these steps.
 pub spec fn waiting_count<Op: Operation>(steps: [Step<Op>], totals: [Int], end: Int) -> Int {
