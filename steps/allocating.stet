@@ -7,7 +7,7 @@ import ../meaning {
 }
 import ../stacktrees { MachineInstruction, Operation }
 import ./flat { Flat, Frame, Step, a_start_runs, after_step, loads_of, run_steps, work_of_steps }
-import ./needs { most_waiting, waiting_count }
+import ./liveness { most_live, live_count }
 import ./sizes { to_size }
 
 // The code uses only registers below `register_count`, which also counts those whose stores and
@@ -42,7 +42,7 @@ pub fn allocation_of<Op: Operation>(flat: Flat<Op>) -> Allocation<Op> {
   claim identical(run_machine(result.code, flat.input_count), some(flat.frame().operands))
   claim identical(work_of_machine_code(result.code), work_of_steps(flat.steps))
   claim is_bare(result.code, result.register_count) and has_no_needless_pair(result.code)
-  claim result.register_count == most_waiting(flat.steps, flat.input_count, flat.totals())
+  claim result.register_count == most_live(flat.steps, flat.input_count, flat.totals())
   claim result.code.size <= flat.loads.size + flat.totals().sum() + work_of_steps(flat.steps).size
 
   var allocator = Allocator<Op> {
@@ -64,7 +64,7 @@ pub fn allocation_of<Op: Operation>(flat: Flat<Op>) -> Allocation<Op> {
 
     invariant identical(work_of_machine_code(allocator.code), work_of_steps(flat.steps[..at]))
     invariant allocator.registers.count
-      == most_waiting(flat.steps[..at], flat.input_count, flat.totals())
+      == most_live(flat.steps[..at], flat.input_count, flat.totals())
     invariant allocator.code.size + allocator.loads_left.sum()
       <= allocator.stored_count + flat.loads.sum() + work_of_steps(flat.steps[..at]).size
 
@@ -75,7 +75,7 @@ pub fn allocation_of<Op: Operation>(flat: Flat<Op>) -> Allocation<Op> {
       :apply(op) => allocator.apply(op, proof_only(frame))
       :store => {
         allocator.store(proof_only(frame))
-        proof held_are_waiting(
+        proof held_are_live(
           allocator.registers.of_slot,
           flat.steps[..at + 1],
           flat.totals(),
@@ -231,7 +231,7 @@ spec fn Allocator.holds_only_needed(self) -> Bool {
   }
 }
 
-proof fn held_are_waiting<Op: Operation>(
+proof fn held_are_live<Op: Operation>(
   of_slot: [Size?],
   steps: [Step<Op>],
   totals: [Int],
@@ -244,9 +244,9 @@ proof fn held_are_waiting<Op: Operation>(
 
   decreases of_slot.size
   claim of_slot.count(register => register is not none)
-    == waiting_count(steps, totals, min(end, of_slot.size))
+    == live_count(steps, totals, min(end, of_slot.size))
 
   if of_slot.size > 0 {
-    held_are_waiting(of_slot[..of_slot.size - 1], steps, totals, end)
+    held_are_live(of_slot[..of_slot.size - 1], steps, totals, end)
   }
 }

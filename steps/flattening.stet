@@ -9,7 +9,7 @@ import ../stacktrees {
   Expression, InvalidTrees, Operation, Problem, Statement, Trees, deepest_nesting,
 }
 import ./flat { Flat, above_inputs, work_of_steps }
-import ./needs { most_waiting, totals_of, waiting_count }
+import ./liveness { most_live, totals_of, live_count }
 
 type Flattener<Op: Operation> {
   flat: Flat<Op>,
@@ -49,7 +49,7 @@ pub fn flatten<Op: Operation>(trees: Trees<Op>, kept_count: Size = 0) -> Flat<Op
 
   claim if succeeds { identical(work_of_steps(result.steps), work_of_trees(trees)) }
   claim if succeeds {
-    most_waiting(result.steps, result.input_count, totals_of(trees)) == enough_registers(trees)
+    most_live(result.steps, result.input_count, totals_of(trees)) == enough_registers(trees)
   }
 
   claim if succeeds { not begins_with_inputs(trees.results, trees.input_count + 1) }
@@ -64,7 +64,7 @@ pub fn flatten<Op: Operation>(trees: Trees<Op>, kept_count: Size = 0) -> Flat<Op
     trees: proof_only(trees),
   }
 
-  proof needs.waiting_slots_are_needed_names(trees, 0, flattener.flat.steps, input_count)
+  proof liveness.live_slots_are_needed_names(trees, 0, flattener.flat.steps, input_count)
   for at, statement in trees.statements {
     invariant flattener.is_sound() and flattener.flat.input_count == input_count
     invariant flattener.operands().values.size == 0
@@ -79,15 +79,14 @@ pub fn flatten<Op: Operation>(trees: Trees<Op>, kept_count: Size = 0) -> Flat<Op
       flattener.loads_of(name) == uses_from(trees, 0, name) - uses_from(trees, at, name)
     }
 
-    invariant identical(flattener.trees, trees)
-      and flattener.most_waiting() == most_needed(trees, at)
+    invariant identical(flattener.trees, trees) and flattener.most_live() == most_needed(trees, at)
 
     proof first_statements_run(trees.statements, input_count, at + 1)
     flattener.add_statement(statement) catch problem {
       fail InvalidTrees { statement: at, problem }
     }
 
-    proof needs.waiting_slots_are_needed_names(
+    proof liveness.live_slots_are_needed_names(
       trees,
       at + 1,
       flattener.flat.steps,
@@ -140,10 +139,8 @@ fn Flattener.add_statement(edit self, statement: Statement<Op>) fails Problem {
       and (every name: Name {
         @loads_of(name) == (old self).loads_of(name) + uses_in_one(statement.value, name)
       })
-      and @most_waiting() == max(
-        (old self).most_waiting(),
-        waiting_count(@flat.steps, totals_of(@trees), @names.size),
-      )
+      and @most_live()
+        == max((old self).most_live(), live_count(@flat.steps, totals_of(@trees), @names.size))
   }
 
   @add_expression(statement.value, statement.targets.size, deepest_nesting)
@@ -261,8 +258,8 @@ spec fn Flattener.is_sound(self) -> Bool {
     }
 }
 
-spec fn Flattener.most_waiting(self) -> Int {
-  most_waiting(@flat.steps, @flat.input_count, totals_of(@trees))
+spec fn Flattener.most_live(self) -> Int {
+  most_live(@flat.steps, @flat.input_count, totals_of(@trees))
 }
 
 spec fn Flattener.slot_of(self, name: Name) -> Int? {
@@ -297,7 +294,7 @@ spec fn Flattener.has_pushed(self, before: Flattener<Op>, state: State<Op>) -> B
     and @has_names()
     and identical(@scope, before.scope)
     and @flat.loads.size == before.flat.loads.size
-    and @most_waiting() == before.most_waiting()
+    and @most_live() == before.most_live()
     and identical(@operands(), State { ..state, values: before.operands().values + state.values })
 }
 

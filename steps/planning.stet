@@ -1,7 +1,7 @@
 // Decides which calls are nested in the expression that uses them, and which get a statement.
 import ../meaning { times }
 import ../stacktrees { Nesting, Operation }
-import ./counting { Site, Uses, count_uses, sources_of }
+import ./output_uses { Site, Uses, count_uses, sources_of }
 import ./dataflow { Dataflow, Source, effects_before }
 import ./walking {
   extends, walk_call, walk_from, walk_from_lasts, walk_source, walk_sources, walk_sources_lasts,

@@ -1,22 +1,23 @@
-// Says how many registers flattened trees need. None of this is built.
+// Says how many registers flattened trees need, which is the most slots that are ever live. A slot
+// is live if it has its value and will be used again. None of this is built.
 //
 // `totals` says how often each slot is loaded in all, by the steps so far and by those to come.
 import ../meaning { names_after, uses_from }
 import ../stacktrees { Operation, Trees }
 import ./flat { Step, loads_of, run_steps }
 
-// How many of the slots before `end` will be loaded again after these steps.
-pub spec fn waiting_count<Op: Operation>(steps: [Step<Op>], totals: [Int], end: Int) -> Int {
+// How many of the slots before `end` are live after these steps.
+pub spec fn live_count<Op: Operation>(steps: [Step<Op>], totals: [Int], end: Int) -> Int {
   if not 0 < end <= totals.size { return 0 }
-  waiting_count(steps, totals, end - 1) + Int(loads_of(steps, end - 1) < totals[end - 1])
+  live_count(steps, totals, end - 1) + Int(loads_of(steps, end - 1) < totals[end - 1])
 }
 
-// The most slots that are waiting after any of these steps' stores.
-pub spec fn most_waiting<Op: Operation>(steps: [Step<Op>], input_count: Int, totals: [Int]) -> Int {
+// The most slots that are live after any of these steps' stores.
+pub spec fn most_live<Op: Operation>(steps: [Step<Op>], input_count: Int, totals: [Int]) -> Int {
   if steps.size == 0 { return 0 }
-  before = most_waiting(steps[..steps.size - 1], input_count, totals)
+  before = most_live(steps[..steps.size - 1], input_count, totals)
   if steps[steps.size - 1] is :store and run_steps(steps, input_count) is some(frame) {
-    max(before, waiting_count(steps, totals, frame.slots.size))
+    max(before, live_count(steps, totals, frame.slots.size))
   } else {
     before
   }
@@ -28,8 +29,8 @@ pub spec fn totals_of<Op: Operation>(trees: Trees<Op>) -> [Int] {
 }
 
 // The steps are those of the first `done` statements, and have loaded each slot as often as those
-// use its name. So the slots that wait are the names that the rest will use.
-pub proof fn waiting_slots_are_needed_names<Op: Operation>(
+// use its name. So the live slots are the names that the rest will use.
+pub proof fn live_slots_are_needed_names<Op: Operation>(
   trees: Trees<Op>,
   done: Int,
   steps: [Step<Op>],
@@ -46,11 +47,11 @@ pub proof fn waiting_slots_are_needed_names<Op: Operation>(
 
   decreases end
 
-  claim waiting_count(steps, totals_of(trees), end)
+  claim live_count(steps, totals_of(trees), end)
     == names[..end].count(name => uses_from(trees, done, name) > 0)
 
   names_stay(trees.statements, trees.input_count, done)
-  if end > 0 { waiting_slots_are_needed_names(trees, done, steps, end - 1) }
+  if end > 0 { live_slots_are_needed_names(trees, done, steps, end - 1) }
 }
 
 // Later statements only add names.
