@@ -1,12 +1,12 @@
 // Turns flattened trees into code that keeps its slots in registers, and has no shuffle but drop. A
-// slot has a register from its store until its last load, so one that's never loaded gets none.
+// slot has a register from when it's defined until its last use, so an unused one gets none.
 // If its only load would come straight after its store, both are left out.
 import ../meaning {
   State, Value, has_no_needless_pair, inputs, run_machine, run_machine_on, was_last_used_by_pair,
   work_of_machine_code,
 }
 import ../stacktrees { MachineInstruction, Operation }
-import ./flat { Flat, Frame, Step, a_start_runs, after_step, loads_of, run_steps, work_of_steps }
+import ./flat { Flat, Frame, Step, a_start_runs, after_step, uses_of, run_steps, work_of_steps }
 import ./liveness { most_live, live_count }
 import ./sizes { to_size }
 
@@ -16,9 +16,9 @@ pub data Allocation<Op: Operation> { code: List<MachineInstruction<Op>>, registe
 
 type Allocator<Op: Operation> {
   code: List<MachineInstruction<Op>> = [],
-  loads_left: List<Size>,
+  uses_left: List<Size>,
   registers: Registers,
-  stored_count: Size = 0,  // How many slots have been given their values.
+  defined_count: Size = 0,  // How many slots have been given their values.
   operand_count: Size,
   input_count: ProofOnly<Size>,
 }
@@ -43,43 +43,44 @@ pub fn allocation_of<Op: Operation>(flat: Flat<Op>) -> Allocation<Op> {
   claim identical(work_of_machine_code(result.code), work_of_steps(flat.steps))
   claim is_bare(result.code, result.register_count) and has_no_needless_pair(result.code)
   claim result.register_count == most_live(flat.steps, flat.input_count, flat.totals())
-  claim result.code.size <= flat.loads.size + flat.totals().sum() + work_of_steps(flat.steps).size
+  claim result.code.size
+    <= flat.use_counts.size + flat.totals().sum() + work_of_steps(flat.steps).size
 
   var allocator = Allocator<Op> {
-    loads_left: flat.loads,
-    registers: Registers { of_slot: List.filled(flat.loads.size, none) },
+    uses_left: flat.use_counts,
+    registers: Registers { of_slot: List.filled(flat.use_counts.size, none) },
     operand_count: flat.input_count,
     input_count: proof_only(flat.input_count),
   }
 
   for at, step in flat.steps {
     invariant allocator.input_count == flat.input_count
-      and allocator.loads_left.size == flat.loads.size
+      and allocator.uses_left.size == flat.use_counts.size
     invariant run_steps(flat.steps[..at], flat.input_count) is some(frame)
       and allocator.reaches(frame)
       and allocator.holds_only_needed()
-    invariant every slot, count in allocator.loads_left {
-      count == flat.loads[slot] - loads_of(flat.steps[..at], slot)
+    invariant every slot, count in allocator.uses_left {
+      count == flat.use_counts[slot] - uses_of(flat.steps[..at], slot)
     }
 
     invariant identical(work_of_machine_code(allocator.code), work_of_steps(flat.steps[..at]))
     invariant allocator.registers.count
       == most_live(flat.steps[..at], flat.input_count, flat.totals())
-    invariant allocator.code.size + allocator.loads_left.sum()
-      <= allocator.stored_count + flat.loads.sum() + work_of_steps(flat.steps[..at]).size
+    invariant allocator.code.size + allocator.uses_left.sum()
+      <= allocator.defined_count + flat.use_counts.sum() + work_of_steps(flat.steps[..at]).size
 
     proof a_start_runs(flat.steps, flat.input_count, at + 1)
     spec frame = run_steps(flat.steps[..at], flat.input_count) else flat.frame()
     match step {
-      :load(slot) => allocator.load(slot, proof_only(frame))
+      :use(slot) => allocator.use_slot(slot, proof_only(frame))
       :apply(op) => allocator.apply(op, proof_only(frame))
-      :store => {
-        allocator.store(proof_only(frame))
+      :define => {
+        allocator.define_slots(proof_only(frame))
         proof held_are_live(
           allocator.registers.of_slot,
           flat.steps[..at + 1],
           flat.totals(),
-          allocator.stored_count,
+          allocator.defined_count,
         )
       }
     }
@@ -89,22 +90,22 @@ pub fn allocation_of<Op: Operation>(flat: Flat<Op>) -> Allocation<Op> {
 }
 
 // In each of these methods, `frame` is where the steps so far have got to.
-fn Allocator.load(edit self, slot: Size, frame: ProofOnly<Frame<Op>>) {
+fn Allocator.use_slot(edit self, slot: Size, frame: ProofOnly<Frame<Op>>) {
   proved require @reaches(frame) and @holds_only_needed()
-  proved require slot < frame.slots.size and @loads_left[slot] > 0
-  claim after_step(frame, :load(slot)) is some(next) and @reaches(next) and @holds_only_needed()
-  claim @loads_left == (old @loads_left).with_item_at(slot, (old @loads_left)[slot] - 1)
+  proved require slot < frame.slots.size and @uses_left[slot] > 0
+  claim after_step(frame, :use(slot)) is some(next) and @reaches(next) and @holds_only_needed()
+  claim @uses_left == (old @uses_left).with_item_at(slot, (old @uses_left)[slot] - 1)
   claim @registers.count == old @registers.count and @code.size <= (old @code).size + 1
   claim identical(work_of_machine_code(@code), work_of_machine_code(old @code))
 
   register = @registers.get(slot)
   @operand_count = to_size(@operand_count + 1)
-  @loads_left[slot] -= 1
-  is_last_load = @loads_left[slot] == 0
-  if is_last_load { @registers.release(slot) }
+  @uses_left[slot] -= 1
+  is_last_use = @uses_left[slot] == 0
+  if is_last_use { @registers.release(slot) }
 
   // A value that was just stored can stay on the stack instead, unless a later load needs it.
-  if is_last_load and @code.last() is some(:store(stored)) and stored == register {
+  if is_last_use and @code.last() is some(:store(stored)) and stored == register {
     _ = @code.pop()
   } else {
     @code.push(:load(register))
@@ -122,19 +123,19 @@ fn Allocator.apply(edit self, op: Op, frame: ProofOnly<Frame<Op>>) {
 }
 
 // The last operand is on top, so the new slots are filled from last to first.
-fn Allocator.store(edit self, frame: ProofOnly<Frame<Op>>) {
+fn Allocator.define_slots(edit self, frame: ProofOnly<Frame<Op>>) {
   proved require @reaches(frame) and @holds_only_needed()
-  proved require @stored_count + @operand_count <= @loads_left.size
-  spec next = after_step(frame, :store) else frame
+  proved require @defined_count + @operand_count <= @uses_left.size
+  spec next = after_step(frame, :define) else frame
   claim @reaches(next) and @holds_only_needed()
   claim @registers.count == max(old @registers.count, @registers.held_count())
   claim identical(work_of_machine_code(@code), work_of_machine_code(old @code))
   claim @code.size == (old @code).size + old @operand_count
 
-  first = @stored_count
-  @stored_count += @operand_count
+  first = @defined_count
+  @defined_count += @operand_count
   @operand_count = 0
-  for slot in reverse first..@stored_count {
+  for slot in reverse first..@defined_count {
     invariant @leaves(next.slots, State {
       ..frame.operands,
       values: frame.operands.values[..slot - first],
@@ -144,10 +145,10 @@ fn Allocator.store(edit self, frame: ProofOnly<Frame<Op>>) {
     invariant identical(work_of_machine_code(@code), work_of_machine_code(old @code))
     invariant every other, register in @registers.of_slot {
       (register is not none)
-        == ((other < first or slot <= other < @stored_count) and @loads_left[other] > 0)
+        == ((other < first or slot <= other < @defined_count) and @uses_left[other] > 0)
     }
 
-    @code.push(if @loads_left[slot] == 0 { :plain(:drop) } else { :store(@registers.assign(slot)) })
+    @code.push(if @uses_left[slot] == 0 { :plain(:drop) } else { :store(@registers.assign(slot)) })
   }
 }
 
@@ -194,14 +195,14 @@ pub spec fn is_bare<Op: Operation>(code: [MachineInstruction<Op>], register_coun
 spec fn Registers.held_count(self) -> Int { @of_slot.count(register => register is not none) }
 
 spec fn Allocator.reaches(self, frame: Frame<Op>) -> Bool {
-  @stored_count == frame.slots.size
+  @defined_count == frame.slots.size
     and @operand_count == frame.operands.values.size
     and @leaves(frame.slots, frame.operands)
 }
 
 // The code leaves this stack, and each slot that has a register has its value there.
 spec fn Allocator.leaves(self, slots: [Value<Op>], stack: State<Op>) -> Bool {
-  slots.size <= @registers.of_slot.size == @loads_left.size
+  slots.size <= @registers.of_slot.size == @uses_left.size
     and is_bare(@code, @registers.count)
     and @keeps_only_needed_pairs()
     and run_machine_on(@code, inputs<Op>(@input_count)) is some(state)
@@ -224,10 +225,10 @@ spec fn Allocator.keeps_only_needed_pairs(self) -> Bool {
     }
 }
 
-// A slot has a register exactly when it's been stored and will be loaded again.
+// A slot has a register exactly when it's been defined and will be used again.
 spec fn Allocator.holds_only_needed(self) -> Bool {
-  @registers.of_slot.size == @loads_left.size and every slot, register in @registers.of_slot {
-    (register is not none) == (slot < @stored_count and @loads_left[slot] > 0)
+  @registers.of_slot.size == @uses_left.size and every slot, register in @registers.of_slot {
+    (register is not none) == (slot < @defined_count and @uses_left[slot] > 0)
   }
 }
 
@@ -239,7 +240,7 @@ proof fn held_are_live<Op: Operation>(
 ) {
   require 0 <= end, of_slot.size <= totals.size
   require every slot, register in of_slot {
-    (register is not none) == (slot < end and loads_of(steps, slot) < totals[slot])
+    (register is not none) == (slot < end and uses_of(steps, slot) < totals[slot])
   }
 
   decreases of_slot.size

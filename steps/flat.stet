@@ -4,20 +4,20 @@ import ../stacktrees { Operation }
 
 // The steps work on a stack of operands, which starts as the inputs, and on a list of slots.
 pub type Step<Op: Operation> =
-  | load(Size)  // Pushes a slot's value.
+  | use(Size)  // Pushes a slot's value.
   | apply(Op)
-  | store  // Moves all of the operands to new slots.
+  | define  // Moves all of the operands to new slots.
 
-// `loads` says how often each slot is loaded.
-pub data Flat<Op: Operation> { input_count: Size, steps: List<Step<Op>>, loads: List<Size> }
+// `use_counts` says how often each slot is used.
+pub data Flat<Op: Operation> { input_count: Size, steps: List<Step<Op>>, use_counts: List<Size> }
 
-pub fn Flat.add_load(edit self, slot: Size) {
-  proved require @is_sound() and slot < @loads.size
-  claim @extends(old self, :load(slot))
-  claim @loads == (old @loads).with_item_at(slot, (old @loads)[slot] + 1)
+pub fn Flat.add_use(edit self, slot: Size) {
+  proved require @is_sound() and slot < @use_counts.size
+  claim @extends(old self, :use(slot))
+  claim @use_counts == (old @use_counts).with_item_at(slot, (old @use_counts)[slot] + 1)
 
-  @steps.push(:load(slot))
-  @loads[slot] += 1
+  @steps.push(:use(slot))
+  @use_counts[slot] += 1
 }
 
 pub fn Flat.add_apply(edit self, op: Op) {
@@ -27,12 +27,12 @@ pub fn Flat.add_apply(edit self, op: Op) {
   @steps.push(:apply(op))
 }
 
-pub fn Flat.add_store(edit self, operand_count: Size) {
+pub fn Flat.add_define(edit self, operand_count: Size) {
   proved require @is_sound() and operand_count == @frame().operands.values.size
-  claim @extends(old self, :store)
+  claim @extends(old self, :define)
 
-  @steps.push(:store)
-  @loads.grow_by(operand_count, 0)
+  @steps.push(:define)
+  @use_counts.grow_by(operand_count, 0)
 }
 
 // The claims are written in terms of these definitions.
@@ -53,20 +53,20 @@ pub spec fn run_steps<Op: Operation>(steps: [Step<Op>], input_count: Int) -> Fra
 pub spec fn after_step<Op: Operation>(frame: Frame<Op>, step: Step<Op>) -> Frame<Op>? {
   operands = frame.operands
   match step {
-    :load(slot) => Frame {
+    :use(slot) => Frame {
       ..frame,
       operands: State { ..operands, values: operands.values + [try frame.slots.get(slot)] },
     }
     :apply(op) => Frame { ..frame, operands: try applied(operands, op) }
-    :store => Frame {
+    :define => Frame {
       slots: frame.slots + operands.values,
       operands: State { ..operands, values: [] },
     }
   }
 }
 
-pub spec fn loads_of<Op: Operation>(steps: [Step<Op>], slot: Int) -> Int {
-  steps.count(step => step is :load(loaded) and loaded == slot)
+pub spec fn uses_of<Op: Operation>(steps: [Step<Op>], slot: Int) -> Int {
+  steps.count(step => step is :use(used) and used == slot)
 }
 
 pub spec fn work_of_steps<Op: Operation>(steps: [Step<Op>]) -> [Op] {
@@ -86,16 +86,16 @@ pub spec fn above_inputs<Op: Operation>(count: Int, state: State<Op>) -> State<O
   State { ..state, values: meaning.inputs<Op>(count) + state.values }
 }
 
-pub spec fn Flat.totals(self) -> [Int] { @loads.map(count => Int(count)) }
+pub spec fn Flat.totals(self) -> [Int] { @use_counts.map(count => Int(count)) }
 
 pub spec fn Flat.is_sound(self) -> Bool {
   run_steps(@steps, @input_count) is some(frame)
-    and @steps.first() is some(:store)
-    and frame.slots.size == @loads.size
+    and @steps.first() is some(:define)
+    and frame.slots.size == @use_counts.size
     and (every step in @steps {
-      if step is :load(slot) { slot < @loads.size }
+      if step is :use(slot) { slot < @use_counts.size }
     })
-    and every slot, count in @loads { count == loads_of(@steps, slot) }
+    and every slot, count in @use_counts { count == uses_of(@steps, slot) }
 }
 
 spec fn Flat.extends(self, before: Flat<Op>, step: Step<Op>) -> Bool {
@@ -116,15 +116,15 @@ pub proof fn a_start_runs<Op: Operation>(steps: [Step<Op>], input_count: Int, co
   if count < steps.size { a_start_runs(steps[..steps.size - 1], input_count, count) }
 }
 
-// Steps that begin with a store have the inputs in their first slots.
-pub proof fn inputs_are_stored_first<Op: Operation>(steps: [Step<Op>], input_count: Size) {
+// Steps that begin with a define have the inputs in their first slots.
+pub proof fn inputs_are_defined_first<Op: Operation>(steps: [Step<Op>], input_count: Size) {
   decreases steps.size
-  claim if steps.first() is some(:store) and run_steps(steps, input_count) is some(frame) {
+  claim if steps.first() is some(:define) and run_steps(steps, input_count) is some(frame) {
     input_count <= frame.slots.size
       and identical(frame.slots[..input_count], meaning.inputs<Op>(input_count))
   }
 
   if steps.size > 0 {
-    inputs_are_stored_first(steps[..steps.size - 1], input_count)
+    inputs_are_defined_first(steps[..steps.size - 1], input_count)
   }
 }

@@ -56,7 +56,7 @@ pub fn flatten<Op: Operation>(trees: Trees<Op>, kept_count: Size = 0) -> Flat<Op
   claim if succeeds and kept_count == 0 { identical(result.totals(), totals_of(trees)) }
 
   input_count = trees.input_count
-  flat = Flat<Op> { input_count, steps: [:store], loads: List.filled(input_count, 0) }
+  flat = Flat<Op> { input_count, steps: [:define], use_counts: List.filled(input_count, 0) }
   var flattener = Flattener {
     flat,
     scope: proof_only(empty_scope<Op>(input_count)),
@@ -73,10 +73,10 @@ pub fn flatten<Op: Operation>(trees: Trees<Op>, kept_count: Size = 0) -> Flat<Op
       and identical(done.effects, flattener.operands().effects)
     invariant every done in trees.statements[..at] { fits(done.value, deepest_nesting) }
     invariant identical(flattener.work(), work_of_statements(trees.statements[..at]))
-    invariant flattener.has_names() and flattener.names.size == flattener.flat.loads.size
+    invariant flattener.has_names() and flattener.names.size == flattener.flat.use_counts.size
     invariant identical(flattener.names, names_after(trees.statements[..at], input_count))
     invariant every name: Name {
-      flattener.loads_of(name) == uses_from(trees, 0, name) - uses_from(trees, at, name)
+      flattener.uses_of(name) == uses_from(trees, 0, name) - uses_from(trees, at, name)
     }
 
     invariant identical(flattener.trees, trees) and flattener.most_live() == most_needed(trees, at)
@@ -112,7 +112,7 @@ pub fn flatten<Op: Operation>(trees: Trees<Op>, kept_count: Size = 0) -> Flat<Op
 }
 
 fn Flattener.add_statement(edit self, statement: Statement<Op>) fails Problem {
-  proved require @is_sound() and @has_names() and @names.size == @flat.loads.size
+  proved require @is_sound() and @has_names() and @names.size == @flat.use_counts.size
   proved require @operands().values.size == 0
   claim succeeds
     == (fits(statement.value, deepest_nesting)
@@ -134,10 +134,10 @@ fn Flattener.add_statement(edit self, statement: Statement<Op>) fails Problem {
 
   claim if succeeds {
     @has_names()
-      and @names.size == @flat.loads.size
+      and @names.size == @flat.use_counts.size
       and identical(@names, old @names + statement.targets.map(target => name_of(target)))
       and (every name: Name {
-        @loads_of(name) == (old self).loads_of(name) + uses_in_one(statement.value, name)
+        @uses_of(name) == (old self).uses_of(name) + uses_in_one(statement.value, name)
       })
       and @most_live()
         == max((old self).most_live(), live_count(@flat.steps, totals_of(@trees), @names.size))
@@ -146,14 +146,14 @@ fn Flattener.add_statement(edit self, statement: Statement<Op>) fails Problem {
   @add_expression(statement.value, statement.targets.size, deepest_nesting)
   spec values = @operands().values
   spec evaluated = self
-  first_slot = @flat.loads.size
-  @flat.add_store(statement.targets.size)
+  first_slot = @flat.use_counts.size
+  @flat.add_define(statement.targets.size)
   for at, target in statement.targets {
     invariant @is_sound()
     invariant identical(with_targets(old @scope, statement.targets[..at], values), some(@scope))
     invariant @has_names()
       and identical(@names, old @names + statement.targets[..at].map(target => name_of(target)))
-    invariant every name: Name { @loads_of(name) == evaluated.loads_of(name) }
+    invariant every name: Name { @uses_of(name) == evaluated.uses_of(name) }
 
     proof first_targets_are_new(old @scope, statement.targets, values, at + 1)
     @names = proof_only(@names + [name_of(target)])
@@ -182,7 +182,7 @@ fn Flattener.add_operands(edit self, expressions: [Expression<Op>], room: Int) f
 
   claim if succeeds {
     every name: Name {
-      @loads_of(name) == (old self).loads_of(name) + uses_in_each(expressions, name)
+      @uses_of(name) == (old self).uses_of(name) + uses_in_each(expressions, name)
     }
   }
 
@@ -216,7 +216,7 @@ fn Flattener.add_expression(edit self, expression: Expression<Op>, wanted: Size,
 
   claim if succeeds {
     every name: Name {
-      @loads_of(name) == (old self).loads_of(name) + uses_in_one(expression, name)
+      @uses_of(name) == (old self).uses_of(name) + uses_in_one(expression, name)
     }
   }
 
@@ -225,9 +225,9 @@ fn Flattener.add_expression(edit self, expression: Expression<Op>, wanted: Size,
   match expression {
     :input(number) => {
       if number >= @flat.input_count { fail :no_such_input(number) }
-      @flat.add_load(number)
+      @flat.add_use(number)
     }
-    :temporary(number) => @flat.add_load(@slots.get(number) else fail :undefined_temporary(number))
+    :temporary(number) => @flat.add_use(@slots.get(number) else fail :undefined_temporary(number))
     :call(op, arguments) => {
       takes = op.signature().takes
       if arguments.size != takes { fail :wrong_argument_count(takes, arguments.size) }
@@ -270,16 +270,20 @@ spec fn Flattener.slot_of(self, name: Name) -> Int? {
   }
 }
 
-spec fn Flattener.loads_of(self, name: Name) -> Int {
-  if @slot_of(name) is some(slot) and slot < @flat.loads.size { @flat.loads[slot] } else { 0 }
+spec fn Flattener.uses_of(self, name: Name) -> Int {
+  if @slot_of(name) is some(slot) and slot < @flat.use_counts.size {
+    @flat.use_counts[slot]
+  } else {
+    0
+  }
 }
 
-// Each name leads to the one slot that has it, and a slot without a name is never loaded.
+// Each name leads to the one slot that has it, and a slot without a name is never used.
 spec fn Flattener.has_names(self) -> Bool {
-  @names.size <= @flat.loads.size
+  @names.size <= @flat.use_counts.size
     and (every number in 0..@flat.input_count { @names.get(number) == Name.input(number) })
     and (every number, slot in @slots { @names.get(slot) == Name.temporary(number) })
-    and every slot, count in @flat.loads {
+    and every slot, count in @flat.use_counts {
       if @names.get(slot) is some(name) and name is not :blank {
         @slot_of(name) == slot
       } else {
@@ -288,12 +292,12 @@ spec fn Flattener.has_names(self) -> Bool {
     }
 }
 
-// The new steps push the state's values, make its side effects, and store nothing.
+// The new steps push the state's values, make its side effects, and define no slot.
 spec fn Flattener.has_pushed(self, before: Flattener<Op>, state: State<Op>) -> Bool {
   @is_sound()
     and @has_names()
     and identical(@scope, before.scope)
-    and @flat.loads.size == before.flat.loads.size
+    and @flat.use_counts.size == before.flat.use_counts.size
     and @most_live() == before.most_live()
     and identical(@operands(), State { ..state, values: before.operands().values + state.values })
 }

@@ -18,8 +18,8 @@ test "each input and each value of a statement has a slot" {
     trees([define([none, 7], call("mouse"))], [call("sub", [:temporary(7), :input(0)]), :input(0)])
   )
   expect flat.steps
-    == [:store, :apply(word("mouse")), :store, :load(2), :load(0), :apply(word("sub")), :load(0)]
-  expect flat.loads == [2, 0, 1]
+    == [:define, :apply(word("mouse")), :define, :use(2), :use(0), :apply(word("sub")), :use(0)]
+  expect flat.use_counts == [2, 0, 1]
 }
 
 test "a name has to be defined once, before it's used" {

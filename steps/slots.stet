@@ -147,7 +147,7 @@ pub proof fn held_after_removal<T: Exact>(values: [T], is_removed: [Bool], end: 
   if end > 0 { held_after_removal(values, is_removed, end - 1, slot) }
 }
 
-pub proof fn held_after_store<T: Exact>(values: [T], added: [T], is_removed: [Bool], count: Int) {
+pub proof fn held_after_adding<T: Exact>(values: [T], added: [T], is_removed: [Bool], count: Int) {
   require 0 <= count <= added.size, values.size + count <= is_removed.size
   require every slot in values.size..values.size + count { not is_removed[slot] }
   decreases count
@@ -156,7 +156,7 @@ pub proof fn held_after_store<T: Exact>(values: [T], added: [T], is_removed: [Bo
     held(values, is_removed, values.size) + added[..count],
   )
 
-  if count > 0 { held_after_store(values, added, is_removed, count - 1) }
+  if count > 0 { held_after_adding(values, added, is_removed, count - 1) }
 }
 
 pub proof fn held_after_push<T: Exact>(values: [T], is_removed: [Bool], end: Int, value: T) {
