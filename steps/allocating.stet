@@ -2,26 +2,20 @@
 // slot has a register from when it's defined until its last use, so an unused one gets none.
 // If its only load would come straight after its store, both are left out.
 import ../meaning {
-  State, Value, has_no_needless_pair, inputs, run_machine, run_machine_on, was_last_used_by_pair,
+  State, has_no_needless_pair, inputs, run_machine, run_machine_on, was_last_used_by_pair,
   work_of_machine_code,
 }
 import ../stacktrees { MachineInstruction, Operation }
-import ./flat { Flat, Frame, Step, a_start_runs, after_step, uses_of, run_steps, work_of_steps }
-import ./liveness { most_live, live_count }
+import ./cursor { Cursor }
+import ./flat { Flat, Frame, Step, after_step, uses_of, work_of_steps }
+import ./liveness { live_count, most_live }
 import ./sizes { to_size }
 
 // The code uses only registers below `register_count`, which also counts those whose stores and
 // loads were all left out.
 pub data Allocation<Op: Operation> { code: List<MachineInstruction<Op>>, register_count: Size }
 
-type Allocator<Op: Operation> {
-  code: List<MachineInstruction<Op>> = [],
-  uses_left: List<Size>,
-  registers: Registers,
-  defined_count: Size = 0,  // How many slots have been given their values.
-  operand_count: Size,
-  input_count: ProofOnly<Size>,
-}
+type Allocator<Op: Operation> { code: List<MachineInstruction<Op>> = [], registers: Registers }
 
 // The first `count` registers have been used. Each of them now belongs to one slot, or is free.
 type Registers { of_slot: List<Size?>, free: List<Size> = [], count: Size = 0 }
@@ -46,41 +40,31 @@ pub fn allocation_of<Op: Operation>(flat: Flat<Op>) -> Allocation<Op> {
   claim result.code.size
     <= flat.use_counts.size + flat.totals().sum() + work_of_steps(flat.steps).size
 
+  var cursor = Cursor.new(flat)
   var allocator = Allocator<Op> {
-    uses_left: flat.use_counts,
     registers: Registers { of_slot: List.filled(flat.use_counts.size, none) },
-    operand_count: flat.input_count,
-    input_count: proof_only(flat.input_count),
   }
 
   for at, step in flat.steps {
-    invariant allocator.input_count == flat.input_count
-      and allocator.uses_left.size == flat.use_counts.size
-    invariant run_steps(flat.steps[..at], flat.input_count) is some(frame)
-      and allocator.reaches(frame)
-      and allocator.holds_only_needed()
-    invariant every slot, count in allocator.uses_left {
-      count == flat.use_counts[slot] - uses_of(flat.steps[..at], slot)
-    }
-
+    invariant cursor.is_at(flat, at) and allocator.is_level_with(cursor)
     invariant identical(work_of_machine_code(allocator.code), work_of_steps(flat.steps[..at]))
     invariant allocator.registers.count
       == most_live(flat.steps[..at], flat.input_count, flat.totals())
-    invariant allocator.code.size + allocator.uses_left.sum()
-      <= allocator.defined_count + flat.use_counts.sum() + work_of_steps(flat.steps[..at]).size
+    invariant allocator.code.size + cursor.uses_left.sum()
+      <= cursor.defined_count + flat.use_counts.sum() + work_of_steps(flat.steps[..at]).size
 
-    proof a_start_runs(flat.steps, flat.input_count, at + 1)
-    spec frame = run_steps(flat.steps[..at], flat.input_count) else flat.frame()
+    spec before = cursor
+    cursor.pass(flat, at)
     match step {
-      :use(slot) => allocator.use_slot(slot, proof_only(frame))
-      :apply(op) => allocator.apply(op, proof_only(frame))
-      :define => {
-        allocator.define_slots(proof_only(frame))
+      :use(slot) => allocator.load(slot, cursor.uses_left[slot] == 0, proof_only(before.frame))
+      :apply(op) => allocator.apply(op, proof_only(before.frame))
+      :define(count) => {
+        allocator.define_slots(count, cursor, proof_only(before))
         proof held_are_live(
           allocator.registers.of_slot,
           flat.steps[..at + 1],
           flat.totals(),
-          allocator.defined_count,
+          cursor.defined_count,
         )
       }
     }
@@ -89,19 +73,16 @@ pub fn allocation_of<Op: Operation>(flat: Flat<Op>) -> Allocation<Op> {
   Allocation { code: take allocator.code, register_count: allocator.registers.count }
 }
 
-// In each of these methods, `frame` is where the steps so far have got to.
-fn Allocator.use_slot(edit self, slot: Size, frame: ProofOnly<Frame<Op>>) {
-  proved require @reaches(frame) and @holds_only_needed()
-  proved require slot < frame.slots.size and @uses_left[slot] > 0
-  claim after_step(frame, :use(slot)) is some(next) and @reaches(next) and @holds_only_needed()
-  claim @uses_left == (old @uses_left).with_item_at(slot, (old @uses_left)[slot] - 1)
+// In these methods, `cursor` has just passed the step, and `frame` is where the code has got to.
+fn Allocator.load(edit self, slot: Size, is_last_use: Bool, frame: ProofOnly<Frame<Op>>) {
+  proved require @reaches(frame) and @registers.of_slot.get(slot) is some(some(_))
+  spec held = old @registers.of_slot
+  claim after_step(frame, :use(slot)) is some(next) and @reaches(next)
+  claim @registers.of_slot == if is_last_use { held.with_item_at(slot, none) } else { held }
   claim @registers.count == old @registers.count and @code.size <= (old @code).size + 1
   claim identical(work_of_machine_code(@code), work_of_machine_code(old @code))
 
   register = @registers.get(slot)
-  @operand_count = to_size(@operand_count + 1)
-  @uses_left[slot] -= 1
-  is_last_use = @uses_left[slot] == 0
   if is_last_use { @registers.release(slot) }
 
   // A value that was just stored can stay on the stack instead, unless a later load needs it.
@@ -113,42 +94,46 @@ fn Allocator.use_slot(edit self, slot: Size, frame: ProofOnly<Frame<Op>>) {
 }
 
 fn Allocator.apply(edit self, op: Op, frame: ProofOnly<Frame<Op>>) {
-  proved require @reaches(frame) and op.signature().takes <= @operand_count
+  proved require @reaches(frame) and op.signature().takes <= frame.operands.values.size
   claim after_step(frame, :apply(op)) is some(next) and @reaches(next)
   claim identical(work_of_machine_code(@code), work_of_machine_code(old @code) + [op])
   claim @code.size == (old @code).size + 1
 
   @code.push(:plain(:apply(op)))
-  @operand_count = to_size(@operand_count - op.signature().takes + op.signature().gives)
 }
 
 // The last operand is on top, so the new slots are filled from last to first.
-fn Allocator.define_slots(edit self, frame: ProofOnly<Frame<Op>>) {
-  proved require @reaches(frame) and @holds_only_needed()
-  proved require @defined_count + @operand_count <= @uses_left.size
-  spec next = after_step(frame, :define) else frame
-  claim @reaches(next) and @holds_only_needed()
+fn Allocator.define_slots(
+  edit self,
+  count: Size,
+  cursor: Cursor<Op>,
+  before: ProofOnly<Cursor<Op>>,
+) {
+  proved require @is_level_with(before) and cursor.follows(before, :define(count))
+  claim @is_level_with(cursor)
   claim @registers.count == max(old @registers.count, @registers.held_count())
   claim identical(work_of_machine_code(@code), work_of_machine_code(old @code))
-  claim @code.size == (old @code).size + old @operand_count
+  claim @code.size == (old @code).size + count
 
-  first = @defined_count
-  @defined_count += @operand_count
-  @operand_count = 0
-  for slot in reverse first..@defined_count {
-    invariant @leaves(next.slots, State {
-      ..frame.operands,
-      values: frame.operands.values[..slot - first],
+  spec operands = before.frame.operands
+  end = cursor.defined_count
+  first = end - count
+  for slot in reverse first..end {
+    invariant @reaches(Frame {
+      ..cursor.frame,
+      operands: State { ..operands, values: operands.values[..slot - first] },
     })
 
     invariant @registers.count == max(old @registers.count, @registers.held_count())
     invariant identical(work_of_machine_code(@code), work_of_machine_code(old @code))
+    invariant @registers.of_slot.size == cursor.uses_left.size
     invariant every other, register in @registers.of_slot {
       (register is not none)
-        == ((other < first or slot <= other < @defined_count) and @uses_left[other] > 0)
+        == ((other < first or slot <= other < end) and cursor.uses_left[other] > 0)
     }
 
-    @code.push(if @uses_left[slot] == 0 { :plain(:drop) } else { :store(@registers.assign(slot)) })
+    is_used = cursor.uses_left[slot] > 0
+    @code.push(if is_used { :store(@registers.assign(slot)) } else { :plain(:drop) })
   }
 }
 
@@ -194,22 +179,26 @@ pub spec fn is_bare<Op: Operation>(code: [MachineInstruction<Op>], register_coun
 
 spec fn Registers.held_count(self) -> Int { @of_slot.count(register => register is not none) }
 
-spec fn Allocator.reaches(self, frame: Frame<Op>) -> Bool {
-  @defined_count == frame.slots.size
-    and @operand_count == frame.operands.values.size
-    and @leaves(frame.slots, frame.operands)
+// The code does the steps that the cursor has passed. A slot has a register exactly when it's been
+// defined and will be used again.
+spec fn Allocator.is_level_with(self, cursor: Cursor<Op>) -> Bool {
+  @reaches(cursor.frame)
+    and @registers.of_slot.size == cursor.uses_left.size
+    and every slot, register in @registers.of_slot {
+      (register is not none) == (slot < cursor.defined_count and cursor.uses_left[slot] > 0)
+    }
 }
 
-// The code leaves this stack, and each slot that has a register has its value there.
-spec fn Allocator.leaves(self, slots: [Value<Op>], stack: State<Op>) -> Bool {
-  slots.size <= @registers.of_slot.size == @uses_left.size
-    and is_bare(@code, @registers.count)
+// The code leaves the frame's operands, and each slot that has a register has its value there.
+spec fn Allocator.reaches(self, frame: Frame<Op>) -> Bool {
+  is_bare(@code, @registers.count)
     and @keeps_only_needed_pairs()
-    and run_machine_on(@code, inputs<Op>(@input_count)) is some(state)
-    and identical(state.stack, stack)
+    and run_machine_on(@code, inputs<Op>(frame.input_count)) is some(state)
+    and identical(state.stack, frame.operands)
     and every slot, held in @registers.of_slot {
       if held is some(register) {
-        slot < slots.size and identical(state.registers.get(register), some(slots[slot]))
+        slot < frame.slots.size
+          and identical(state.registers.get(register), some(frame.slots[slot]))
       }
     }
 }
@@ -223,13 +212,6 @@ spec fn Allocator.keeps_only_needed_pairs(self) -> Bool {
     and every at, instruction in @code {
       if instruction is :store(register) { not was_last_used_by_pair(@code[..at], register) }
     }
-}
-
-// A slot has a register exactly when it's been defined and will be used again.
-spec fn Allocator.holds_only_needed(self) -> Bool {
-  @registers.of_slot.size == @uses_left.size and every slot, register in @registers.of_slot {
-    (register is not none) == (slot < @defined_count and @uses_left[slot] > 0)
-  }
 }
 
 proof fn held_are_live<Op: Operation>(

@@ -9,7 +9,7 @@ import ../stacktrees {
   Expression, InvalidTrees, Operation, Problem, Statement, Trees, deepest_nesting,
 }
 import ./flat { Flat, above_inputs, work_of_steps }
-import ./liveness { most_live, totals_of, live_count }
+import ./liveness { live_count, most_live, totals_of }
 
 type Flattener<Op: Operation> {
   flat: Flat<Op>,
@@ -56,7 +56,12 @@ pub fn flatten<Op: Operation>(trees: Trees<Op>, kept_count: Size = 0) -> Flat<Op
   claim if succeeds and kept_count == 0 { identical(result.totals(), totals_of(trees)) }
 
   input_count = trees.input_count
-  flat = Flat<Op> { input_count, steps: [:define], use_counts: List.filled(input_count, 0) }
+  flat = Flat<Op> {
+    input_count,
+    steps: [:define(input_count)],
+    use_counts: List.filled(input_count, 0),
+  }
+
   var flattener = Flattener {
     flat,
     scope: proof_only(empty_scope<Op>(input_count)),

@@ -17,8 +17,15 @@ test "each input and each value of a statement has a slot" {
   flat = flatten(
     trees([define([none, 7], call("mouse"))], [call("sub", [:temporary(7), :input(0)]), :input(0)])
   )
-  expect flat.steps
-    == [:define, :apply(word("mouse")), :define, :use(2), :use(0), :apply(word("sub")), :use(0)]
+  expect flat.steps == [
+    :define(1),
+    :apply(word("mouse")),
+    :define(2),
+    :use(2),
+    :use(0),
+    :apply(word("sub")),
+    :use(0),
+  ]
   expect flat.use_counts == [2, 0, 1]
 }
 

@@ -4,7 +4,7 @@
 // `totals` says how often each slot is used in all, by the steps so far and by those to come.
 import ../meaning { names_after, uses_from }
 import ../stacktrees { Operation, Trees }
-import ./flat { Step, uses_of, run_steps }
+import ./flat { Step, run_steps, uses_of }
 
 // How many of the slots before `end` are live after these steps.
 pub spec fn live_count<Op: Operation>(steps: [Step<Op>], totals: [Int], end: Int) -> Int {
@@ -16,7 +16,7 @@ pub spec fn live_count<Op: Operation>(steps: [Step<Op>], totals: [Int], end: Int
 pub spec fn most_live<Op: Operation>(steps: [Step<Op>], input_count: Int, totals: [Int]) -> Int {
   if steps.size == 0 { return 0 }
   before = most_live(steps[..steps.size - 1], input_count, totals)
-  if steps[steps.size - 1] is :define and run_steps(steps, input_count) is some(frame) {
+  if steps[steps.size - 1] is :define(_) and run_steps(steps, input_count) is some(frame) {
     max(before, live_count(steps, totals, frame.slots.size))
   } else {
     before
