@@ -15,6 +15,7 @@ import ./steps/allocating
 import ./steps/building
 import ./steps/dataflow
 import ./steps/emitting
+import ./steps/flat { Flat }
 import ./steps/flattening
 import ./steps/planning
 import ./steps/printing
@@ -210,9 +211,13 @@ pub fn to_code<Op: Operation>(trees: Trees<Op>) -> List<Instruction<Op>> fails I
     }
   }
 
-  kept_count = flattening.inputs_in_place(trees)
-  code = emitting.code_of(flattening.flatten(trees, kept_count), kept_count)
-  tidying.tidy(code, proof_only(trees.input_count))
+  plain_code_of(flattening.flatten(trees))
+}
+
+fn plain_code_of<Op: Operation>(flat: Flat<Op>) -> List<Instruction<Op>> {
+  proved require flat.is_sound()
+
+  tidying.tidy(emitting.code_of(flat), proof_only(flat.input_count))
 }
 
 // What a machine can run, besides your operations and `drop`. A shuffle counts only as it's
@@ -283,13 +288,14 @@ pub fn to_machine_code<Op: Operation>(
     identical(work_of_machine_code(result), work_of_trees(trees))
   }
 
-  code = to_code(trees)
+  flat = flattening.flatten(trees)
+  code = plain_code_of(flat)
   if code.all(instruction => machine.has(instruction)) {
     proof meaning.plain_code_means_the_same(code, trees.input_count)
     return code.map(instruction => MachineInstruction.plain(instruction))
   }
 
-  allocation = allocating.allocation_of(flattening.flatten(trees))
+  allocation = allocating.allocation_of(flat)
   if not allocation.code.all(instruction => machine.has_register_for(instruction)) {
     fail TooFewRegisters { enough: allocation.register_count }
   }

@@ -33,7 +33,7 @@ type Registers { of_slot: List<Size?>, free: List<Size> = [], count: Size = 0 }
 
 pub fn allocation_of<Op: Operation>(flat: Flat<Op>) -> Allocation<Op> {
   proved require flat.is_sound()
-  claim identical(run_machine(result.code, flat.input_count), some(flat.frame().operands))
+  claim identical(run_machine(result.code, flat.input_count), some(flat.frame().stack()))
   claim identical(work_of_machine_code(result.code), work_of_steps(flat.steps))
   claim is_bare(result.code, result.register_count) and has_no_needless_pair(result.code)
   claim result.register_count == most_live(flat.steps, flat.input_count, flat.totals())
@@ -57,6 +57,7 @@ pub fn allocation_of<Op: Operation>(flat: Flat<Op>) -> Allocation<Op> {
     cursor.pass(flat, at)
     match step {
       :use(slot) => allocator.load(slot, cursor.uses_left[slot] == 0, proof_only(before.frame))
+      :keep(count) => allocator.load_inputs(count, cursor, proof_only(before))
       :apply(op) => allocator.apply(op, proof_only(before.frame))
       :define(count) => {
         allocator.define_slots(count, cursor, proof_only(before))
@@ -90,6 +91,32 @@ fn Allocator.load(edit self, slot: Size, is_last_use: Bool, frame: ProofOnly<Fra
     _ = @code.pop()
   } else {
     @code.push(:load(register))
+  }
+}
+
+// Inputs that begin the results have been stored like any others, so they have to be loaded.
+fn Allocator.load_inputs(
+  edit self,
+  count: Size,
+  cursor: Cursor<Op>,
+  before: ProofOnly<Cursor<Op>>,
+) {
+  proved require @is_level_with(before) and cursor.follows(before, :keep(count))
+  claim @is_level_with(cursor)
+  claim @registers.count == old @registers.count and @code.size <= (old @code).size + count
+  claim identical(work_of_machine_code(@code), work_of_machine_code(old @code))
+
+  for slot in 0..count {
+    invariant @reaches(Frame { ..before.frame, kept_count: slot })
+    invariant @registers.count == old @registers.count and @code.size <= (old @code).size + slot
+    invariant identical(work_of_machine_code(@code), work_of_machine_code(old @code))
+    invariant @registers.of_slot.size == cursor.uses_left.size
+    invariant every other, register in @registers.of_slot {
+      (register is not none)
+        == (slot <= other < count or (other < cursor.defined_count and cursor.uses_left[other] > 0))
+    }
+
+    @load(slot, cursor.uses_left[slot] == 0, proof_only(Frame { ..before.frame, kept_count: slot }))
   }
 }
 
@@ -189,12 +216,12 @@ spec fn Allocator.is_level_with(self, cursor: Cursor<Op>) -> Bool {
     }
 }
 
-// The code leaves the frame's operands, and each slot that has a register has its value there.
+// The code leaves the frame's stack, and each slot that has a register has its value there.
 spec fn Allocator.reaches(self, frame: Frame<Op>) -> Bool {
   is_bare(@code, @registers.count)
     and @keeps_only_needed_pairs()
     and run_machine_on(@code, inputs<Op>(frame.input_count)) is some(state)
-    and identical(state.stack, frame.operands)
+    and identical(state.stack, frame.stack())
     and every slot, held in @registers.of_slot {
       if held is some(register) {
         slot < frame.slots.size

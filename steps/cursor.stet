@@ -26,6 +26,7 @@ pub inline fn Cursor.pass(edit self, flat: Flat<Op>, at: Size) {
     :use(slot) => @uses_left[slot] -= 1
     :apply(_) => {}
     :define(count) => @defined_count += count
+    :keep(count) => for slot in 0..count { @uses_left[slot] -= 1 }
   }
 
   @frame = proof_only(after_step(@frame, flat.steps[at]) else @frame)
@@ -38,7 +39,7 @@ pub spec fn Cursor.is_at(self, flat: Flat<Op>, done: Int) -> Bool {
   0 <= done <= flat.steps.size
     and identical(run_steps(flat.steps[..done], flat.input_count), some(@frame))
     and @defined_count == @frame.slots.size <= @uses_left.size == flat.use_counts.size
-    and (done == 0 or flat.input_count <= @defined_count)
+    and (done == 0 or @frame.has_input_slots())
     and every slot, count in @uses_left {
       count == flat.use_counts[slot] - uses_of(flat.steps[..done], slot)
     }
@@ -49,6 +50,6 @@ pub spec fn Cursor.follows(self, before: Cursor<Op>, step: Step<Op>) -> Bool {
   identical(after_step(before.frame, step), some(@frame))
     and before.defined_count == before.frame.slots.size
     and @defined_count == @frame.slots.size <= @uses_left.size == before.uses_left.size
-    and @frame.input_count <= @defined_count
+    and @frame.has_input_slots()
     and every slot, count in @uses_left { count == before.uses_left[slot] - Int(step.reads(slot)) }
 }

@@ -1,10 +1,10 @@
 // Turns flattened trees into stack code. The slots are kept on the stack, in order, below the
 // operands. A use copies its slot to the top, except for the last one, which moves it there. The
-// first few inputs may be kept, and then they never move, and are still there at the end.
+// inputs that are kept never move, so they're still there at the end.
 import ../meaning { State, leaves_in_place, moved_by, run, work_of_code }
 import ../stacktrees { Instruction, Operation }
 import ./cursor { Cursor }
-import ./flat { Flat, Frame, above_inputs, after_step, inputs_are_defined_first, work_of_steps }
+import ./flat { Flat, Frame, after_step, work_of_steps }
 import ./sizes { to_size }
 import ./slots {
   Positions, first_stay, held, held_after_adding, held_after_removal, held_at, only_first_held,
@@ -17,26 +17,22 @@ type Emitter<Op: Operation> {
   positions: Positions,
 }
 
-pub fn code_of<Op: Operation>(flat: Flat<Op>, kept_count: Size) -> List<Instruction<Op>> {
-  proved require flat.is_sound() and kept_count <= flat.input_count
-  claim identical(
-    run(result, flat.input_count),
-    some(above_inputs(kept_count, flat.frame().operands)),
-  )
-
-  claim leaves_in_place(result, flat.input_count, kept_count)
+pub fn code_of<Op: Operation>(flat: Flat<Op>) -> List<Instruction<Op>> {
+  proved require flat.is_sound()
+  claim identical(run(result, flat.input_count), some(flat.frame().stack()))
+  claim leaves_in_place(result, flat.input_count, flat.kept_count)
   claim identical(work_of_code(result), work_of_steps(flat.steps))
 
   var cursor = Cursor.new(flat)
   var emitter = Emitter<Op> {
     height: flat.input_count,
-    kept_count,
+    kept_count: flat.kept_count,
     positions: Positions.new(flat.use_counts.size),
   }
 
   for at, step in flat.steps {
     invariant cursor.is_at(flat, at) and emitter.is_level_with(cursor)
-    invariant emitter.kept_count == kept_count
+    invariant emitter.kept_count == flat.kept_count
     invariant identical(work_of_code(emitter.code), work_of_steps(flat.steps[..at]))
 
     spec before = cursor
@@ -45,12 +41,12 @@ pub fn code_of<Op: Operation>(flat: Flat<Op>, kept_count: Size) -> List<Instruct
       :use(slot) => emitter.use_slot(slot, cursor, proof_only(before))
       :apply(op) => emitter.apply(op, proof_only(before.frame))
       :define(count) => emitter.define_slots(count, cursor, proof_only(before))
+      :keep(_) => {}  // They're already at the bottom of the stack.
     }
   }
 
-  proof inputs_are_defined_first(flat.steps, flat.input_count)
   proof only_first_held(
-    cursor.frame.slots, emitter.positions.is_removed, cursor.defined_count, kept_count,
+    cursor.frame.slots, emitter.positions.is_removed, cursor.defined_count, flat.kept_count,
   )
   take emitter.code
 }

@@ -2,14 +2,33 @@
 import ../meaning { State, Value, applied, inputs }
 import ../stacktrees { Operation }
 
-// The steps work on a stack of operands, which starts as the inputs, and on a list of slots.
+// The steps work on a stack of operands, which starts as the inputs, and on a list of slots. The
+// first step defines a slot for each input, and each statement ends by defining one for each value.
 pub type Step<Op: Operation> =
   | use(Size)  // Pushes a slot's value.
   | apply(Op)
   | define(Size)  // Moves all of the operands, which are this many, to new slots.
+  | keep(Size)    // Begins the results with this many inputs, in order. No later step takes them.
 
-// `use_counts` says how often each slot is used.
-pub data Flat<Op: Operation> { input_count: Size, steps: List<Step<Op>>, use_counts: List<Size> }
+// `use_counts` says how often each slot is used, and keeping an input counts as a use. `kept_count`
+// is that of the `keep` step, since plain code has to know from the start which inputs mustn't
+// move.
+pub data Flat<Op: Operation> {
+  input_count: Size,
+  kept_count: Size,
+  steps: List<Step<Op>>,
+  use_counts: List<Size>,
+}
+
+// Returns just the first step.
+pub fn Flat.new(input_count: Size) -> Flat<Op> {
+  Flat<Op> {
+    input_count,
+    kept_count: 0,
+    steps: [:define(input_count)],
+    use_counts: List.filled(input_count, 0),
+  }
+}
 
 pub fn Flat.add_use(edit self, slot: Size) {
   proved require @is_sound() and slot < @use_counts.size
@@ -35,16 +54,37 @@ pub fn Flat.add_define(edit self, operand_count: Size) {
   @use_counts.grow_by(operand_count, 0)
 }
 
+pub fn Flat.add_keep(edit self, count: Size) {
+  proved require @is_sound() and @kept_count == 0 and @frame().operands.values.size == 0
+  proved require count <= @input_count <= @use_counts.size
+  claim @extends(old self, :keep(count)) and @use_counts.size == old @use_counts.size
+
+  @steps.push(:keep(count))
+  @kept_count = count
+  for slot in 0..count { @use_counts[slot] += 1 }
+}
+
 // The claims are written in terms of these definitions.
 
-pub spec data Frame<Op: Operation> { input_count: Int, slots: List<Value<Op>>, operands: State<Op> }
+pub spec data Frame<Op: Operation> {
+  input_count: Int,
+  kept_count: Int,
+  slots: List<Value<Op>>,
+  operands: State<Op>,
+}
+
+// The inputs that have been kept, and then the operands.
+pub spec fn Frame.stack(self) -> State<Op> { above_inputs(@kept_count, @operands) }
+
+// The first slots hold the inputs.
+pub spec fn Frame.has_input_slots(self) -> Bool {
+  0 <= @input_count <= @slots.size
+    and every number in 0..@input_count { identical(@slots[number], Value<Op>.input(number)) }
+}
 
 pub spec fn first_frame<Op: Operation>(input_count: Int) -> Frame<Op> {
-  Frame<Op> {
-    input_count,
-    slots: [],
-    operands: State<Op> { values: inputs<Op>(input_count), effects: [] },
-  }
+  operands = State<Op> { values: inputs<Op>(input_count), effects: [] }
+  Frame<Op> { input_count, kept_count: 0, slots: [], operands }
 }
 
 pub spec fn run_steps<Op: Operation>(steps: [Step<Op>], input_count: Int) -> Frame<Op>? {
@@ -70,10 +110,23 @@ pub spec fn after_step<Op: Operation>(frame: Frame<Op>, step: Step<Op>) -> Frame
         operands: State { ..operands, values: [] },
       }
     }
+    :keep(count) => {
+      if frame.kept_count != 0 or operands.values.size != 0 or count > frame.input_count {
+        return none
+      }
+
+      Frame { ..frame, kept_count: count }
+    }
   }
 }
 
-pub spec fn Step.reads(self, slot: Int) -> Bool { self is :use(used) and used == slot }
+pub spec fn Step.reads(self, slot: Int) -> Bool {
+  match self {
+    :use(used) => used == slot
+    :keep(count) => 0 <= slot < count
+    :apply(_) | :define(_) => false
+  }
+}
 
 pub spec fn uses_of<Op: Operation>(steps: [Step<Op>], slot: Int) -> Int {
   steps.count(step => step.reads(slot))
@@ -100,9 +153,12 @@ pub spec fn Flat.totals(self) -> [Int] { @use_counts.map(count => Int(count)) }
 pub spec fn Flat.is_sound(self) -> Bool {
   run_steps(@steps, @input_count) is some(frame)
     and @steps.first() is some(:define(_))
+    and frame.kept_count == @kept_count <= @input_count
     and frame.slots.size == @use_counts.size
     and (every step in @steps {
-      if step is :use(slot) { slot < @use_counts.size }
+      every slot: Int {
+        if step.reads(slot) { slot < @use_counts.size }
+      }
     })
     and every slot, count in @use_counts { count == uses_of(@steps, slot) }
 }
@@ -123,17 +179,4 @@ pub proof fn first_steps_run<Op: Operation>(steps: [Step<Op>], input_count: Int,
   }
 
   if count < steps.size { first_steps_run(steps[..steps.size - 1], input_count, count) }
-}
-
-// Steps that begin with a define have the inputs in their first slots.
-pub proof fn inputs_are_defined_first<Op: Operation>(steps: [Step<Op>], input_count: Size) {
-  decreases steps.size
-  claim if steps.first() is some(:define(_)) and run_steps(steps, input_count) is some(frame) {
-    input_count <= frame.slots.size
-      and identical(frame.slots[..input_count], inputs<Op>(input_count))
-  }
-
-  if steps.size > 0 {
-    inputs_are_defined_first(steps[..steps.size - 1], input_count)
-  }
 }

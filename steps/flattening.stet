@@ -19,32 +19,12 @@ type Flattener<Op: Operation> {
   trees: ProofOnly<Trees<Op>>,
 }
 
-// Returns how many of the results are in0, then in1, and so on.
-pub fn inputs_in_place<Op: Operation>(trees: Trees<Op>) -> Size {
-  claim result <= trees.input_count and begins_with_inputs(trees.results, result)
-  claim result == trees.input_count or not begins_with_inputs(trees.results, result + 1)
-
-  var count: Size = 0
-  while count < trees.input_count
-      and trees.results.get(count) is some(:input(number))
-      and number == count {
-    decreases trees.input_count - count
-
-    count += 1
-  }
-
-  count
-}
-
-// The first `kept_count` results get no steps, since they're inputs that will stay where they lie.
-pub fn flatten<Op: Operation>(trees: Trees<Op>, kept_count: Size = 0) -> Flat<Op>
-    fails InvalidTrees {
-  proved require kept_count <= trees.input_count and begins_with_inputs(trees.results, kept_count)
+pub fn flatten<Op: Operation>(trees: Trees<Op>) -> Flat<Op> fails InvalidTrees {
   claim succeeds == (evaluate(trees) is not none and is_nested_within(trees, deepest_nesting))
   claim if succeeds {
     result.is_sound()
       and result.input_count == trees.input_count
-      and identical(evaluate(trees), some(above_inputs(kept_count, result.frame().operands)))
+      and identical(evaluate(trees), some(result.frame().stack()))
   }
 
   claim if succeeds { identical(work_of_steps(result.steps), work_of_trees(trees)) }
@@ -52,18 +32,18 @@ pub fn flatten<Op: Operation>(trees: Trees<Op>, kept_count: Size = 0) -> Flat<Op
     most_live(result.steps, result.input_count, totals_of(trees)) == enough_registers(trees)
   }
 
-  claim if succeeds { not begins_with_inputs(trees.results, trees.input_count + 1) }
-  claim if succeeds and kept_count == 0 { identical(result.totals(), totals_of(trees)) }
+  claim if succeeds { identical(result.totals(), totals_of(trees)) }
 
-  input_count = trees.input_count
-  flat = Flat<Op> {
-    input_count,
-    steps: [:define(input_count)],
-    use_counts: List.filled(input_count, 0),
+  // It keeps all of the inputs that begin the results in order.
+  claim if succeeds {
+    every count: Size {
+      if begins_with_inputs(trees.results, count) { count <= result.kept_count }
+    }
   }
 
+  input_count = trees.input_count
   var flattener = Flattener {
-    flat,
+    flat: Flat<Op>.new(input_count),
     scope: proof_only(empty_scope<Op>(input_count)),
     names: proof_only(names_after(trees.statements[..0], input_count)),
     trees: proof_only(trees),
@@ -72,7 +52,7 @@ pub fn flatten<Op: Operation>(trees: Trees<Op>, kept_count: Size = 0) -> Flat<Op
   proof liveness.live_slots_are_needed_names(trees, 0, flattener.flat.steps, input_count)
   for at, statement in trees.statements {
     invariant flattener.is_sound() and flattener.flat.input_count == input_count
-    invariant flattener.operands().values.size == 0
+    invariant flattener.operands().values.size == 0 and flattener.flat.kept_count == 0
     invariant after_statements(trees.statements[..at], input_count) is some(done)
       and identical(done.scope, flattener.scope)
       and identical(done.effects, flattener.operands().effects)
@@ -99,12 +79,15 @@ pub fn flatten<Op: Operation>(trees: Trees<Op>, kept_count: Size = 0) -> Flat<Op
     )
   }
 
+  kept_count = inputs_in_place(trees)
+  flattener.flat.add_keep(kept_count)
   spec effects = flattener.operands().effects
   proof inputs_come_first(trees.results, kept_count, flattener.scope, effects)
   flattener.add_operands(trees.results[kept_count..], deepest_nesting) catch problem {
     fail InvalidTrees { statement: none, problem }
   }
 
+  // Results can't begin with more inputs than there are, since the next one would be refused.
   proof first_expressions_run(
     trees.results,
     flattener.scope,
@@ -112,8 +95,24 @@ pub fn flatten<Op: Operation>(trees: Trees<Op>, kept_count: Size = 0) -> Flat<Op
     min(input_count + 1, trees.results.size),
   )
 
-  prove if kept_count == 0 { identical(flattener.flat.totals(), totals_of(trees)) }
   take flattener.flat
+}
+
+// Returns how many of the results are in0, then in1, and so on.
+fn inputs_in_place<Op: Operation>(trees: Trees<Op>) -> Size {
+  claim result <= trees.input_count and begins_with_inputs(trees.results, result)
+  claim result == trees.input_count or not begins_with_inputs(trees.results, result + 1)
+
+  var count: Size = 0
+  while count < trees.input_count
+      and trees.results.get(count) is some(:input(number))
+      and number == count {
+    decreases trees.input_count - count
+
+    count += 1
+  }
+
+  count
 }
 
 fn Flattener.add_statement(edit self, statement: Statement<Op>) fails Problem {
@@ -127,6 +126,7 @@ fn Flattener.add_statement(edit self, statement: Statement<Op>) fails Problem {
   claim if succeeds {
     @is_sound()
       and @flat.input_count == old @flat.input_count
+      and @flat.kept_count == old @flat.kept_count
       and evaluate_one(statement.value, old @scope, (old self).operands().effects) is some(state)
       and state.values.size == statement.targets.size
       and identical(with_targets(old @scope, statement.targets, state.values), some(@scope))
@@ -253,10 +253,8 @@ spec fn Flattener.work(self) -> [Op] { work_of_steps(@flat.steps) }
 spec fn Flattener.is_sound(self) -> Bool {
   values = @flat.frame().slots
   @flat.is_sound()
-    and @scope.input_count == @flat.input_count <= values.size
-    and (every number in 0..@flat.input_count {
-      identical(values[number], Value<Op>.input(number))
-    })
+    and @scope.input_count == @flat.input_count
+    and @flat.frame().has_input_slots()
     and (every number, _ in @scope.temporaries { Size.of(number) is some(key) and @slots.has(key) })
     and every number, slot in @slots {
       slot < values.size and identical(@scope.temporaries.get(number), some(values[slot]))
@@ -302,6 +300,7 @@ spec fn Flattener.has_pushed(self, before: Flattener<Op>, state: State<Op>) -> B
   @is_sound()
     and @has_names()
     and identical(@scope, before.scope)
+    and @flat.kept_count == before.flat.kept_count
     and @flat.use_counts.size == before.flat.use_counts.size
     and @most_live() == before.most_live()
     and identical(@operands(), State { ..state, values: before.operands().values + state.values })

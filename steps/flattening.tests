@@ -21,12 +21,19 @@ test "each input and each value of a statement has a slot" {
     :define(1),
     :apply(word("mouse")),
     :define(2),
+    :keep(0),
     :use(2),
     :use(0),
     :apply(word("sub")),
     :use(0),
   ]
   expect flat.use_counts == [2, 0, 1]
+}
+
+test "the inputs that begin the results are kept by one step, which counts as a use of each" {
+  flat = flatten(trees([], [:input(0), call("neg", [:input(0)])]))
+  expect flat.steps == [:define(1), :keep(1), :use(0), :apply(word("neg"))]
+  expect flat.kept_count == 1 and flat.use_counts == [2]
 }
 
 test "a name has to be defined once, before it's used" {
