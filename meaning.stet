@@ -480,3 +480,17 @@ pub proof fn plain_code_means_the_same<Op: Operation>(code: [Instruction<Op>], i
     plain_code_means_the_same(code[..code.size - 1], input_count)
   }
 }
+
+// Later statements only add names.
+pub proof fn names_stay<Op: Operation>(statements: [Statement<Op>], input_count: Int, done: Int) {
+  require 0 <= done <= statements.size
+  decreases statements.size
+
+  spec early = names_after(statements[..done], input_count)
+  spec all = names_after(statements, input_count)
+  claim early.size <= all.size and identical(all[..early.size], early)
+
+  if done < statements.size {
+    names_stay(statements[..statements.size - 1], input_count, done)
+  }
+}

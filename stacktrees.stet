@@ -17,6 +17,7 @@ import ./steps/dataflow
 import ./steps/emitting
 import ./steps/flat { Flat }
 import ./steps/flattening
+import ./steps/liveness
 import ./steps/planning
 import ./steps/printing
 import ./steps/reaching
@@ -296,6 +297,7 @@ pub fn to_machine_code<Op: Operation>(
   }
 
   allocation = allocating.allocation_of(flat)
+  proof liveness.most_live_is_enough(flat, trees)
   if not allocation.code.all(instruction => machine.has_register_for(instruction)) {
     fail TooFewRegisters { enough: allocation.register_count }
   }

@@ -36,7 +36,7 @@ pub fn allocation_of<Op: Operation>(flat: Flat<Op>) -> Allocation<Op> {
   claim identical(run_machine(result.code, flat.input_count), some(flat.frame().stack()))
   claim identical(work_of_machine_code(result.code), work_of_steps(flat.steps))
   claim is_bare(result.code, result.register_count) and has_no_needless_pair(result.code)
-  claim result.register_count == most_live(flat.steps, flat.input_count, flat.totals())
+  claim result.register_count == most_live(flat.steps, flat.totals())
   claim result.code.size
     <= flat.use_counts.size + flat.totals().sum() + work_of_steps(flat.steps).size
 
@@ -48,8 +48,7 @@ pub fn allocation_of<Op: Operation>(flat: Flat<Op>) -> Allocation<Op> {
   for at, step in flat.steps {
     invariant cursor.is_at(flat, at) and allocator.is_level_with(cursor)
     invariant identical(work_of_machine_code(allocator.code), work_of_steps(flat.steps[..at]))
-    invariant allocator.registers.count
-      == most_live(flat.steps[..at], flat.input_count, flat.totals())
+    invariant allocator.registers.count == most_live(flat.steps[..at], flat.totals())
     invariant allocator.code.size + cursor.uses_left.sum()
       <= cursor.defined_count + flat.use_counts.sum() + work_of_steps(flat.steps[..at]).size
 

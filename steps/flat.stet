@@ -88,7 +88,9 @@ pub spec fn first_frame<Op: Operation>(input_count: Int) -> Frame<Op> {
 }
 
 pub spec fn run_steps<Op: Operation>(steps: [Step<Op>], input_count: Int) -> Frame<Op>? {
-  claim if result is some(frame) { frame.input_count == input_count }
+  claim if result is some(frame) {
+    frame.input_count == input_count and frame.slots.size == slot_count_of(steps)
+  }
 
   if steps.size == 0 { return first_frame<Op>(input_count) }
   after_step(try run_steps(steps[..steps.size - 1], input_count), steps[steps.size - 1])
@@ -130,6 +132,12 @@ pub spec fn Step.reads(self, slot: Int) -> Bool {
 
 pub spec fn uses_of<Op: Operation>(steps: [Step<Op>], slot: Int) -> Int {
   steps.count(step => step.reads(slot))
+}
+
+pub spec fn slot_count_of<Op: Operation>(steps: [Step<Op>]) -> Int {
+  if steps.size == 0 { return 0 }
+  before = slot_count_of(steps[..steps.size - 1])
+  if steps[steps.size - 1] is :define(count) { before + count } else { before }
 }
 
 pub spec fn work_of_steps<Op: Operation>(steps: [Step<Op>]) -> [Op] {

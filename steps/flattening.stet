@@ -1,22 +1,21 @@
-// Checks trees, and lists their steps in the order that they're evaluated.
+// Lists the steps of trees in the order that they're evaluated, and refuses trees that make no
+// sense.
 import ../meaning {
-  Name, Scope, State, Value, after_statements, begins_with_inputs, empty_scope, enough_registers,
-  evaluate, evaluate_each, evaluate_one, fits, is_nested_within, most_needed, name_of, names_after,
-  uses_from, uses_in_each, uses_in_one, with_targets, work_of_each, work_of_one, work_of_statements,
-  work_of_trees,
+  Name, Scope, State, Value, after_statements, begins_with_inputs, empty_scope, evaluate,
+  evaluate_each, evaluate_one, fits, is_nested_within, name_of, names_after, names_stay,
+  with_targets, work_of_each, work_of_one, work_of_statements, work_of_trees,
 }
 import ../stacktrees {
   Expression, InvalidTrees, Operation, Problem, Statement, Trees, deepest_nesting,
 }
 import ./flat { Flat, above_inputs, work_of_steps }
-import ./liveness { live_count, most_live, totals_of }
+import ./listing { lists, steps_of_each, steps_of_one, steps_of_statement, steps_of_statements }
 
 type Flattener<Op: Operation> {
   flat: Flat<Op>,
   slots: Map<Size, Size> = Map(),  // The slot of each temporary.
   scope: ProofOnly<Scope<Op>>,
-  names: ProofOnly<List<Name>>,  // The name of each slot.
-  trees: ProofOnly<Trees<Op>>,
+  names: ProofOnly<List<Name>>,  // The name of each slot, including those to come.
 }
 
 pub fn flatten<Op: Operation>(trees: Trees<Op>) -> Flat<Op> fails InvalidTrees {
@@ -28,11 +27,7 @@ pub fn flatten<Op: Operation>(trees: Trees<Op>) -> Flat<Op> fails InvalidTrees {
   }
 
   claim if succeeds { identical(work_of_steps(result.steps), work_of_trees(trees)) }
-  claim if succeeds {
-    most_live(result.steps, result.input_count, totals_of(trees)) == enough_registers(trees)
-  }
-
-  claim if succeeds { identical(result.totals(), totals_of(trees)) }
+  claim if succeeds { lists(result, trees) }
 
   // It keeps all of the inputs that begin the results in order.
   claim if succeeds {
@@ -42,14 +37,14 @@ pub fn flatten<Op: Operation>(trees: Trees<Op>) -> Flat<Op> fails InvalidTrees {
   }
 
   input_count = trees.input_count
+  spec names = names_after(trees.statements, input_count)
   var flattener = Flattener {
     flat: Flat<Op>.new(input_count),
     scope: proof_only(empty_scope<Op>(input_count)),
-    names: proof_only(names_after(trees.statements[..0], input_count)),
-    trees: proof_only(trees),
+    names: proof_only(names),
   }
 
-  proof liveness.live_slots_are_needed_names(trees, 0, flattener.flat.steps, input_count)
+  proof names_stay(trees.statements, input_count, 0)
   for at, statement in trees.statements {
     invariant flattener.is_sound() and flattener.flat.input_count == input_count
     invariant flattener.operands().values.size == 0 and flattener.flat.kept_count == 0
@@ -58,25 +53,20 @@ pub fn flatten<Op: Operation>(trees: Trees<Op>) -> Flat<Op> fails InvalidTrees {
       and identical(done.effects, flattener.operands().effects)
     invariant every done in trees.statements[..at] { fits(done.value, deepest_nesting) }
     invariant identical(flattener.work(), work_of_statements(trees.statements[..at]))
-    invariant flattener.has_names() and flattener.names.size == flattener.flat.use_counts.size
-    invariant identical(flattener.names, names_after(trees.statements[..at], input_count))
-    invariant every name: Name {
-      flattener.uses_of(name) == uses_from(trees, 0, name) - uses_from(trees, at, name)
-    }
-
-    invariant identical(flattener.trees, trees) and flattener.most_live() == most_needed(trees, at)
+    invariant identical(flattener.names, names)
+      and flattener.has_names(flattener.flat.use_counts.size)
+    invariant flattener.flat.use_counts.size
+      == names_after(trees.statements[..at], input_count).size
+    invariant identical(
+      flattener.flat.steps,
+      steps_of_statements(trees.statements[..at], input_count, names),
+    )
 
     proof first_statements_run(trees.statements, input_count, at + 1)
+    proof names_stay(trees.statements, input_count, at + 1)
     flattener.add_statement(statement) catch problem {
       fail InvalidTrees { statement: at, problem }
     }
-
-    proof liveness.live_slots_are_needed_names(
-      trees,
-      at + 1,
-      flattener.flat.steps,
-      flattener.names.size,
-    )
   }
 
   kept_count = inputs_in_place(trees)
@@ -116,8 +106,11 @@ fn inputs_in_place<Op: Operation>(trees: Trees<Op>) -> Size {
 }
 
 fn Flattener.add_statement(edit self, statement: Statement<Op>) fails Problem {
-  proved require @is_sound() and @has_names() and @names.size == @flat.use_counts.size
-  proved require @operands().values.size == 0
+  proved require @is_sound() and @has_names(@flat.use_counts.size) and @operands().values.size == 0
+  proved require every at, target in statement.targets {
+    @names.get(@flat.use_counts.size + at) == name_of(target)
+  }
+
   claim succeeds
     == (fits(statement.value, deepest_nesting)
       and evaluate_one(statement.value, old @scope, (old self).operands().effects) is some(state)
@@ -138,30 +131,21 @@ fn Flattener.add_statement(edit self, statement: Statement<Op>) fails Problem {
   }
 
   claim if succeeds {
-    @has_names()
-      and @names.size == @flat.use_counts.size
-      and identical(@names, old @names + statement.targets.map(target => name_of(target)))
-      and (every name: Name {
-        @uses_of(name) == (old self).uses_of(name) + uses_in_one(statement.value, name)
-      })
-      and @most_live()
-        == max((old self).most_live(), live_count(@flat.steps, totals_of(@trees), @names.size))
+    @flat.use_counts.size == old @flat.use_counts.size + statement.targets.size
+      and @has_names(@flat.use_counts.size)
+      and identical(@flat.steps, old @flat.steps + steps_of_statement(statement, @names))
   }
 
   @add_expression(statement.value, statement.targets.size, deepest_nesting)
   spec values = @operands().values
-  spec evaluated = self
   first_slot = @flat.use_counts.size
   @flat.add_define(statement.targets.size)
   for at, target in statement.targets {
     invariant @is_sound()
     invariant identical(with_targets(old @scope, statement.targets[..at], values), some(@scope))
-    invariant @has_names()
-      and identical(@names, old @names + statement.targets[..at].map(target => name_of(target)))
-    invariant every name: Name { @uses_of(name) == evaluated.uses_of(name) }
+    invariant @has_names(first_slot + at)
 
     proof first_targets_are_new(old @scope, statement.targets, values, at + 1)
-    @names = proof_only(@names + [name_of(target)])
     number = target else continue
     if @slots.has(number) { fail :redefined_temporary(number) }
     @slots[number] = first_slot + at
@@ -170,7 +154,9 @@ fn Flattener.add_statement(edit self, statement: Statement<Op>) fails Problem {
 }
 
 fn Flattener.add_operands(edit self, expressions: [Expression<Op>], room: Int) fails Problem {
-  proved require @is_sound() and @has_names() and (room >= 0 or expressions.size == 0)
+  proved require @is_sound()
+    and @has_names(@flat.use_counts.size)
+    and (room >= 0 or expressions.size == 0)
   spec effects = (old self).operands().effects
   claim succeeds
     == (evaluate_each(expressions, old @scope, effects) is not none
@@ -186,15 +172,14 @@ fn Flattener.add_operands(edit self, expressions: [Expression<Op>], room: Int) f
   }
 
   claim if succeeds {
-    every name: Name {
-      @uses_of(name) == (old self).uses_of(name) + uses_in_each(expressions, name)
-    }
+    identical(@flat.steps, old @flat.steps + steps_of_each(expressions, @names))
   }
 
   for at, expression in expressions {
     invariant evaluate_each(expressions[..at], old @scope, effects) is some(state)
       and state.values.size == at
       and @has_pushed(old self, state)
+    invariant identical(@flat.steps, old @flat.steps + steps_of_each(expressions[..at], @names))
 
     proof first_expressions_run(expressions, old @scope, effects, at + 1)
     @add_expression(expression, 1, room)
@@ -204,7 +189,7 @@ fn Flattener.add_operands(edit self, expressions: [Expression<Op>], room: Int) f
 // The expression has to give `wanted` values, and nest at most `room` levels deep.
 fn Flattener.add_expression(edit self, expression: Expression<Op>, wanted: Size, room: Int)
     fails Problem {
-  proved require @is_sound() and @has_names() and room >= 0
+  proved require @is_sound() and @has_names(@flat.use_counts.size) and room >= 0
   claim succeeds
     == (fits(expression, room)
       and evaluate_one(expression, old @scope, (old self).operands().effects) is some(state)
@@ -220,9 +205,7 @@ fn Flattener.add_expression(edit self, expression: Expression<Op>, wanted: Size,
   }
 
   claim if succeeds {
-    every name: Name {
-      @uses_of(name) == (old self).uses_of(name) + uses_in_one(expression, name)
-    }
+    identical(@flat.steps, old @flat.steps + steps_of_one(expression, @names))
   }
 
   given = if expression is :call(op, _) { op.signature().gives } else { 1 }
@@ -261,10 +244,6 @@ spec fn Flattener.is_sound(self) -> Bool {
     }
 }
 
-spec fn Flattener.most_live(self) -> Int {
-  most_live(@flat.steps, @flat.input_count, totals_of(@trees))
-}
-
 spec fn Flattener.slot_of(self, name: Name) -> Int? {
   match name {
     :input(number) => if 0 <= number < @flat.input_count { number } else { none }
@@ -273,36 +252,21 @@ spec fn Flattener.slot_of(self, name: Name) -> Int? {
   }
 }
 
-spec fn Flattener.uses_of(self, name: Name) -> Int {
-  if @slot_of(name) is some(slot) and slot < @flat.use_counts.size {
-    @flat.use_counts[slot]
-  } else {
-    0
-  }
-}
-
-// Each name leads to the one slot that has it, and a slot without a name is never used.
-spec fn Flattener.has_names(self) -> Bool {
-  @names.size <= @flat.use_counts.size
-    and (every number in 0..@flat.input_count { @names.get(number) == Name.input(number) })
-    and (every number, slot in @slots { @names.get(slot) == Name.temporary(number) })
-    and every slot, count in @flat.use_counts {
-      if @names.get(slot) is some(name) and name is not :blank {
-        @slot_of(name) == slot
-      } else {
-        count == 0
-      }
-    }
+// The first `count` slots have been given their names, and each name leads to its slot.
+spec fn Flattener.has_names(self, count: Int) -> Bool {
+  @flat.input_count <= count <= @names.size
+    and (every number in 0..@flat.input_count { @names[number] == Name.input(number) })
+    and (every number, slot in @slots { slot < count and @names[slot] == Name.temporary(number) })
+    and every slot in 0..count { @names[slot] is :blank or @slot_of(@names[slot]) == slot }
 }
 
 // The new steps push the state's values, make its side effects, and define no slot.
 spec fn Flattener.has_pushed(self, before: Flattener<Op>, state: State<Op>) -> Bool {
   @is_sound()
-    and @has_names()
+    and @has_names(@flat.use_counts.size)
     and identical(@scope, before.scope)
     and @flat.kept_count == before.flat.kept_count
     and @flat.use_counts.size == before.flat.use_counts.size
-    and @most_live() == before.most_live()
     and identical(@operands(), State { ..state, values: before.operands().values + state.values })
 }
 

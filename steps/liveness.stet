@@ -2,9 +2,13 @@
 // is live if it has its value and will be used again. None of this is built.
 //
 // `totals` says how often each slot is used in all, by the steps so far and by those to come.
-import ../meaning { names_after, uses_from }
-import ../stacktrees { Operation, Trees }
-import ./flat { Step, run_steps, uses_of }
+import ../meaning {
+  Name, begins_with_inputs, enough_registers, most_needed, names_after, names_stay, uses_from,
+  uses_in_each, uses_in_one,
+}
+import ../stacktrees { Expression, Operation, Trees }
+import ./flat { Flat, Step, slot_count_of, uses_of }
+import ./listing { are_distinct, lists, steps_of_each, steps_of_one, steps_of_statements }
 
 // How many of the slots before `end` are live after these steps.
 pub spec fn live_count<Op: Operation>(steps: [Step<Op>], totals: [Int], end: Int) -> Int {
@@ -13,14 +17,11 @@ pub spec fn live_count<Op: Operation>(steps: [Step<Op>], totals: [Int], end: Int
 }
 
 // The most slots that are live after any of these steps' defines.
-pub spec fn most_live<Op: Operation>(steps: [Step<Op>], input_count: Int, totals: [Int]) -> Int {
+pub spec fn most_live<Op: Operation>(steps: [Step<Op>], totals: [Int]) -> Int {
   if steps.size == 0 { return 0 }
-  before = most_live(steps[..steps.size - 1], input_count, totals)
-  if steps[steps.size - 1] is :define(_) and run_steps(steps, input_count) is some(frame) {
-    max(before, live_count(steps, totals, frame.slots.size))
-  } else {
-    before
-  }
+  before = most_live(steps[..steps.size - 1], totals)
+  if steps[steps.size - 1] is not :define(_) { return before }
+  max(before, live_count(steps, totals, slot_count_of(steps)))
 }
 
 // The totals that these trees' steps will have. Each name has a slot, in order.
@@ -28,9 +29,59 @@ pub spec fn totals_of<Op: Operation>(trees: Trees<Op>) -> [Int] {
   names_after(trees.statements, trees.input_count).map(name => uses_from(trees, 0, name))
 }
 
+// The count of live slots is the count of registers that callers are told is enough.
+pub proof fn most_live_is_enough<Op: Operation>(flat: Flat<Op>, trees: Trees<Op>) {
+  require flat.is_sound(), lists(flat, trees)
+  claim identical(flat.totals(), totals_of(trees))
+  claim most_live(flat.steps, flat.totals()) == enough_registers(trees)
+
+  spec names = names_after(trees.statements, trees.input_count)
+  spec steps = steps_of_statements(trees.statements, trees.input_count, names)
+  spec rest = trees.results[flat.kept_count..]
+  statements_use_their_names(trees, trees.statements.size)
+  names_stay(trees.statements, trees.input_count, 0)
+  kept_inputs_are_used_once(trees.results, flat.kept_count)
+  each_uses_its_names(rest, names)
+  only_defines_count(
+    steps,
+    [Step<Op>.keep(flat.kept_count)] + steps_of_each(rest, names),
+    totals_of(trees),
+  )
+}
+
+// The same holds of the first `done` statements.
+proof fn statements_use_their_names<Op: Operation>(trees: Trees<Op>, done: Int) {
+  spec names = names_after(trees.statements, trees.input_count)
+
+  require 0 <= done <= trees.statements.size, are_distinct(names), names.size <= Size.largest()
+  decreases done
+
+  spec steps = steps_of_statements(trees.statements[..done], trees.input_count, names)
+  claim every slot, name in names {
+    uses_of(steps, slot) == uses_from(trees, 0, name) - uses_from(trees, done, name)
+  }
+
+  claim slot_count_of(steps) == names_after(trees.statements[..done], trees.input_count).size
+  claim most_live(steps, totals_of(trees)) == most_needed(trees, done)
+
+  if done > 0 {
+    spec value = trees.statements[done - 1].value
+    statements_use_their_names(trees, done - 1)
+    one_uses_its_names(value, names)
+    only_defines_count(
+      steps_of_statements(trees.statements[..done - 1], trees.input_count, names),
+      steps_of_one(value, names),
+      totals_of(trees),
+    )
+  }
+
+  names_stay(trees.statements, trees.input_count, done)
+  live_slots_are_needed_names(trees, done, steps, slot_count_of(steps))
+}
+
 // The steps are those of the first `done` statements, and have used each slot as often as those
 // use its name. So the live slots are the names that the rest will use.
-pub proof fn live_slots_are_needed_names<Op: Operation>(
+proof fn live_slots_are_needed_names<Op: Operation>(
   trees: Trees<Op>,
   done: Int,
   steps: [Step<Op>],
@@ -54,20 +105,48 @@ pub proof fn live_slots_are_needed_names<Op: Operation>(
   if end > 0 { live_slots_are_needed_names(trees, done, steps, end - 1) }
 }
 
-// Later statements only add names.
-proof fn names_stay<Op: Operation>(
-  statements: [stacktrees.Statement<Op>],
-  input_count: Int,
-  done: Int,
-) {
-  require 0 <= done <= statements.size
-  decreases statements.size
+// An expression's steps define no slot, and use each as often as the expression uses its name.
+proof fn one_uses_its_names<Op: Operation>(expression: Expression<Op>, names: [Name]) {
+  require are_distinct(names), names.size <= Size.largest()
 
-  spec early = names_after(statements[..done], input_count)
-  spec all = names_after(statements, input_count)
-  claim early.size <= all.size and identical(all[..early.size], early)
+  spec steps = steps_of_one(expression, names)
+  claim every step in steps { step is not :define(_) }
+  claim every slot, name in names { uses_of(steps, slot) == uses_in_one(expression, name) }
 
-  if done < statements.size {
-    names_stay(statements[..statements.size - 1], input_count, done)
+  if expression is :call(_, arguments) { each_uses_its_names(arguments, names) }
+}
+
+proof fn each_uses_its_names<Op: Operation>(expressions: [Expression<Op>], names: [Name]) {
+  require are_distinct(names), names.size <= Size.largest()
+
+  spec steps = steps_of_each(expressions, names)
+  claim every step in steps { step is not :define(_) }
+  claim every slot, name in names { uses_of(steps, slot) == uses_in_each(expressions, name) }
+
+  if expressions.size > 0 {
+    each_uses_its_names(expressions[..expressions.size - 1], names)
+    one_uses_its_names(expressions[expressions.size - 1], names)
   }
+}
+
+proof fn kept_inputs_are_used_once<Op: Operation>(results: [Expression<Op>], count: Int) {
+  require begins_with_inputs(results, count)
+  decreases results.size
+  claim every name: Name {
+    uses_in_each(results, name)
+      == Int(name is :input(number) and 0 <= number < count) + uses_in_each(results[count..], name)
+  }
+
+  last = results.size - 1
+  if last >= 0 { kept_inputs_are_used_once(results[..last], min(count, last)) }
+}
+
+// Steps that define no slot make none live.
+proof fn only_defines_count<Op: Operation>(steps: [Step<Op>], more: [Step<Op>], totals: [Int]) {
+  require every step in more { step is not :define(_) }
+  decreases more.size
+  claim most_live(steps + more, totals) == most_live(steps, totals)
+  claim slot_count_of(steps + more) == slot_count_of(steps)
+
+  if more.size > 0 { only_defines_count(steps, more[..more.size - 1], totals) }
 }
