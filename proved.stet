@@ -3,13 +3,12 @@
 import bytes { Bytes }
 import json { Json }
 import ./meaning {
-  MachineState, State, Value, can_run, enough_registers, fits, inputs, is_nested_within,
-  machine_stepped, run, run_machine, run_machine_on, run_on, stepped, times, work_of_code,
-  work_of_machine_code,
+  MachineState, State, Value, as_machine_code, can_run, fits, inputs, is_nested_within, run,
+  run_machine, run_machine_on, run_on, stepped, times, work_of_code, work_of_machine_code,
 }
 import ./stacktrees {
-  Expression, Instruction, Machine, MachineInstruction, Nesting, Operation, Signature,
-  TooFewRegisters, Trees, deepest_nesting,
+  Expression, Instruction, Machine, MachineInstruction, Nesting, Operation, Signature, Trees,
+  deepest_nesting,
 }
 import ./steps/sizes
 
@@ -198,6 +197,20 @@ pub fn machine_round_trip(
   proof a_machine_leaves_them_alone(code, spare, inputs<AnyOp>(trees.input_count))
   proof a_machine_leaves_them_alone(again, spare, inputs<AnyOp>(trees.input_count))  // Likewise.
   (trees.input_count, again)
+}
+
+// All machines that can't run the code from `to_code` are offered the same code with registers, and
+// each gets it just when it can run it.
+pub proof fn other_machines_share_one_code(trees: Trees<AnyOp>, mine: Machine, other: Machine) {
+  claim if stacktrees.to_machine_code(trees, other) returns theirs
+      and not can_run(other, as_machine_code(stacktrees.to_code(trees)))
+      and not can_run(mine, as_machine_code(stacktrees.to_code(trees))) {
+    if stacktrees.to_machine_code(trees, mine) returns code {
+      can_run(mine, theirs) and identical(code, theirs)
+    } else {
+      not can_run(mine, theirs)
+    }
+  }
 }
 
 // A machine isn't refused if it can run the code that some other machine gets, however few

@@ -8,8 +8,8 @@ import json { Json }
 import ./meaning {
   as_machine_code, begins_with_inputs, can_run, enough_registers, evaluate, full_length,
   has_no_needless_pair, is_first_fault, is_nested_within, leaves_in_place, machine_runs_within, run,
-  run_machine, runs_within, stores_before_loading, stores_to, times, work_of_code,
-  work_of_machine_code, work_of_trees,
+  run_machine, runs_within, stores_before_loading, times, work_of_code, work_of_machine_code,
+  work_of_trees,
 }
 import ./steps/allocating
 import ./steps/building
@@ -235,31 +235,18 @@ pub data Machine {
 
 // Returns code that does what the trees do, and that the machine can run. That's the code from
 // `to_code` if the machine has all of its shuffles. Otherwise it keeps inputs and temporaries in
-// registers, apart from those whose only load would come straight after their store.
+// registers, apart from those whose only load would come straight after their store. That code is
+// the same for every machine, and a machine is only refused it for lack of a register that it
+// names.
 pub fn to_machine_code<Op: Operation>(
   trees: Trees<Op>,
   machine: Machine,
 ) -> List<MachineInstruction<Op>> fails InvalidTrees | TooFewRegisters {
-  // It refuses as invalid just the trees that `to_code` refuses, whatever the machine.
-  claim (fails InvalidTrees(_))
-    == not (evaluate(trees) is not none and is_nested_within(trees, deepest_nesting))
-
-  // It gives the same reason, too.
-  claim if fails InvalidTrees(refusal) {
-    to_code(trees) fails InvalidTrees(reason) and reason == refusal
-  }
-
-  // A machine that can run the code from `to_code` gets that code.
-  claim if to_code(trees) succeeds and can_run(machine, as_machine_code(to_code(trees))) {
-    succeeds and identical(result, as_machine_code(to_code(trees)))
-  }
-
-  // Any other machine gets the one code with registers, and gets it whenever it can run it.
-  claim if flattening.flatten(trees) succeeds
-      and not can_run(machine, as_machine_code(to_code(trees))) {
-    with_registers = allocating.allocation_of(flattening.flatten(trees)).code
-    succeeds == can_run(machine, with_registers)
-      and if succeeds { identical(result, with_registers) }
+  // It refuses as invalid just the trees that `to_code` refuses, and for the same reason.
+  claim if to_code(trees) fails InvalidTrees(reason) {
+    fails InvalidTrees(refusal) and refusal == reason
+  } else {
+    never (fails InvalidTrees(_))
   }
 
   // It refuses other trees only if there aren't enough registers, and then says what's enough.
@@ -267,38 +254,39 @@ pub fn to_machine_code<Op: Operation>(
     machine.register_count < refusal.enough == enough_registers(trees)
   }
 
+  // A machine that can run the code from `to_code` gets that code.
+  claim if to_code(trees) succeeds and can_run(machine, as_machine_code(to_code(trees))) {
+    succeeds and identical(result, as_machine_code(to_code(trees)))
+  }
+
   // The machine can run the code, which never loads a register before storing to it.
   claim if succeeds { can_run(machine, result) and stores_before_loading(result) }
 
-  // It never stores a value just to load it straight back.
-  claim if succeeds { has_no_needless_pair(result) }
-
-  // Any other code than `to_code`'s is no longer than with every store and load left in.
-  claim if succeeds {
-    identical(result, as_machine_code(to_code(trees))) or result.size <= full_length(trees)
-  }
-
-  // The code leaves the same stack as the trees, after the same side effects.
+  // The code leaves the same stack as the trees, after the same side effects. It calls just the
+  // operations that they call, in their order, so it computes nothing twice.
   claim if succeeds {
     evaluate(trees) is not none
       and identical(run_machine(result, trees.input_count), evaluate(trees))
+      and identical(work_of_machine_code(result), work_of_trees(trees))
   }
 
-  // It calls just the operations that the trees call, in their order, so it computes nothing twice.
+  // It never stores a value just to load it straight back. Any other code than `to_code`'s is no
+  // longer than it would be with every store and load left in.
   claim if succeeds {
-    identical(work_of_machine_code(result), work_of_trees(trees))
+    has_no_needless_pair(result)
+      and (identical(result, as_machine_code(to_code(trees))) or result.size <= full_length(trees))
   }
 
   flat = flattening.flatten(trees)
-  code = plain_code_of(flat)
-  if code.all(instruction => machine.has(instruction)) {
-    proof meaning.plain_code_means_the_same(code, trees.input_count)
-    return code.map(instruction => MachineInstruction.plain(instruction))
+  plain = plain_code_of(flat).map(instruction => MachineInstruction.plain(instruction))
+  if plain.all(instruction => machine.has(instruction)) {
+    proof meaning.plain_code_means_the_same(plain_code_of(flat), trees.input_count)
+    return plain
   }
 
   allocation = allocating.allocation_of(flat)
   proof liveness.most_live_is_enough(flat, trees)
-  if not allocation.code.all(instruction => machine.has_register_for(instruction)) {
+  if not allocation.code.all(instruction => machine.has(instruction)) {
     fail TooFewRegisters { enough: allocation.register_count }
   }
 
@@ -306,21 +294,15 @@ pub fn to_machine_code<Op: Operation>(
   take allocation.code
 }
 
-fn Machine.has<Op: Operation>(self, instruction: Instruction<Op>) -> Bool {
+fn Machine.has<Op: Operation>(self, instruction: MachineInstruction<Op>) -> Bool {
   match instruction {
-    :apply(_) | :drop => true
-    :dup => @has_dup
-    :over => @has_over
-    :swap => @has_swap
-    :rot => @has_rot
-    :pick(depth) => @deepest_pick is some(deepest) and depth <= deepest
-    :roll(depth) => @deepest_roll is some(deepest) and depth <= deepest
-  }
-}
-
-fn Machine.has_register_for<Op: Operation>(self, instruction: MachineInstruction<Op>) -> Bool {
-  match instruction {
-    :plain(_) => true
+    :plain(:apply(_) | :drop) => true
+    :plain(:dup) => @has_dup
+    :plain(:over) => @has_over
+    :plain(:swap) => @has_swap
+    :plain(:rot) => @has_rot
+    :plain(:pick(depth)) => @deepest_pick is some(deepest) and depth <= deepest
+    :plain(:roll(depth)) => @deepest_roll is some(deepest) and depth <= deepest
     :store(register) | :load(register) => register < @register_count
   }
 }

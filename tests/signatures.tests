@@ -4,7 +4,6 @@ import stacktrees {
   Instruction, MachineInstruction, Operation, Signature, Trees, inputs_needed,
   machine_code_to_trees, machine_inputs_needed, machine_values_held, to_trees, values_held,
 }
-import ./helpers/words { word }
 
 type Way = trees | machine_trees | inputs | machine_inputs | values | machine_values
 
