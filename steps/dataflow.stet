@@ -1,14 +1,13 @@
 // Runs stack code symbolically. That removes the shuffles, stores and loads, and leaves the calls
 // in their original order, each knowing where its arguments come from.
 import ../meaning {
-  MachineState, State, Value, applied, called, is_first_fault, machine_stepped, picked, rolled, run,
-  run_machine, run_machine_on, stepped, stores_before_loading, stores_to, work_of_code,
-  work_of_machine_code,
+  MachineState, State, Value, applied, as_machine_code, called, is_first_fault, machine_stepped,
+  picked, plain_code_means_the_same, rolled, run, run_machine, run_machine_on, stepped,
+  stores_before_loading, stores_to, work_of_code, work_of_machine_code,
 }
 import ../stacktrees { Instruction, LoadBeforeStore, MachineInstruction, Operation, Signature }
-import ./reaching { Reach, machine_reach_of, reach_of }
-import ./sizes { to_size }
 import ./stack { Stack }
+import ./surveying { Survey, are_calls_of, survey_of, survey_of_machine_code }
 
 // An output is given by its call's position, and then by its own among that call's results.
 pub type Source = input(Size) | output(Size, Size)
@@ -24,11 +23,12 @@ pub data Call<Op: Operation> {
 
 pub data Dataflow<Op: Operation> { input_count: Size, calls: List<Call<Op>>, stack: List<Source> }
 
-// A dataflow that's being made. `signatures` has one for each call, including those to come.
+// A dataflow that's being made. The first `made_count` calls have their arguments, and the others
+// are still to come.
 type Runner<Op: Operation> {
   input_count: Size,
-  signatures: List<Signature>,
   calls: List<Call<Op>>,
+  made_count: Size,
   stack: Stack<Source>,
 }
 
@@ -39,13 +39,16 @@ pub fn dataflow_of<Op: Operation>(code: [Instruction<Op>]) -> Dataflow<Op> {
     (run(code, count) is not none) == (count >= result.input_count)
   }
 
-  var runner = Runner<Op>.new(reach_of(code, keeps_signatures: true))
+  var runner = Runner.new(survey_of(code))
   spec input_count = runner.input_count
+  proof plain_code_means_the_same(code, input_count)
   for at, instruction in code {
     invariant identical(run(code[..at], input_count), some(runner.state()))
-    invariant identical(runner.work(), work_of_code(code[..at]))
+    invariant are_calls_of(runner.calls, work_of_code(code))
+    invariant runner.made_count == work_of_code(code[..at]).size
 
-    proof first_instructions_run(code, input_count, at + 1)
+    proof first_instructions_run(as_machine_code(code), input_count, at + 1)
+    proof plain_code_means_the_same(code[..at + 1], input_count)
     runner.step(instruction)
   }
 
@@ -70,16 +73,17 @@ pub fn dataflow_of_machine_code<Op: Operation>(code: [MachineInstruction<Op>]) -
   // This comes first, so that bad code is refused even if its inputs wouldn't fit in memory.
   check_loads(code)
 
-  var runner = Runner<Op>.new(machine_reach_of(code, keeps_signatures: true))
+  var runner = Runner.new(survey_of_machine_code(code))
   spec input_count = runner.input_count
   var registers = Map<Size, Source>()
   spec stack = meaning.inputs<Op>(input_count)
   for at, instruction in code {
     invariant runner.is_sound() and runner.input_count == input_count
     invariant run_machine_on(code[..at], stack) is some(state) and runner.reaches(registers, state)
-    invariant identical(runner.work(), work_of_machine_code(code[..at]))
+    invariant are_calls_of(runner.calls, work_of_machine_code(code))
+    invariant runner.made_count == work_of_machine_code(code[..at]).size
 
-    proof first_machine_instructions_run(code, stack, at + 1)
+    proof first_instructions_run(code, input_count, at + 1)
     spec state = run_machine_on(code[..at], stack) else meaning.machine_with(stack)
     runner.machine_step(edit registers, instruction, proof_only(state))
   }
@@ -106,12 +110,10 @@ fn check_loads<Op: Operation>(code: [MachineInstruction<Op>]) fails LoadBeforeSt
   }
 }
 
-fn Runner.new(take reach: Reach) -> Runner<Op> {
-  proved require reach.inputs >= 0
-
-  input_count = to_size(reach.input_count())
+fn Runner.new(take survey: Survey<Op>) -> Runner<Op> {
+  input_count = survey.input_count
   stack = Stack.new(List.filled_by(input_count, number => Source.input(number)))
-  Runner { input_count, signatures: take reach.signatures, calls: [], stack }
+  Runner { input_count, calls: take survey.calls, made_count: 0, stack }
 }
 
 fn Runner.finish(take self) -> Dataflow<Op> {
@@ -131,10 +133,8 @@ fn Runner.machine_step(
   proved require if instruction is :plain(:apply(op)) { @expects(op) }
   claim @is_sound() and @input_count == old @input_count
   claim machine_stepped(state, instruction) is some(next) and @reaches(registers, next)
-  claim identical(
-    @work(),
-    (old self).work() + if instruction is :plain(:apply(op)) { [op] } else { [] },
-  )
+  claim @keeps_calls(old self)
+  claim @made_count == old @made_count + Int(instruction is :plain(:apply(_)))
 
   match instruction {
     :plain(plain) => @step(plain)
@@ -148,11 +148,10 @@ fn Runner.step(edit self, instruction: Instruction<Op>) {
   proved require if instruction is :apply(op) { @expects(op) }
   claim @is_sound() and @input_count == old @input_count
   claim identical(stepped((old self).state(), instruction), some(@state()))
-  claim identical(@work(), (old self).work() + if instruction is :apply(op) { [op] } else { [] })
-  claim @keeps_calls(old self)
+  claim @keeps_calls(old self) and @made_count == old @made_count + Int(instruction is :apply(_))
 
   match instruction {
-    :apply(op) => @apply(op)
+    :apply(op) => @apply(proof_only(op))
     :drop => @drop_top()
     :dup => @pick(0)
     :over => @pick(1)
@@ -163,25 +162,29 @@ fn Runner.step(edit self, instruction: Instruction<Op>) {
   }
 }
 
-fn Runner.apply(edit self, op: Op) {
+// Makes the next call, which is of `op`.
+fn Runner.apply(edit self, op: ProofOnly<Op>) {
   proved require @is_sound() and @expects(op) and op.signature().takes <= @stack.values().size
   claim @is_sound() and @input_count == old @input_count
   claim identical(applied((old self).state(), op), some(@state()))
-  claim identical(@work(), (old self).work() + [op]) and @keeps_calls(old self)
+  claim @keeps_calls(old self) and @made_count == old @made_count + 1
 
   spec start = self
   spec first = @stack.values().size - op.signature().takes
-  signature = @signatures[@calls.size]
-  arguments = @stack.pop_many(signature.takes)
   spec before = State { ..start.state(), values: start.state().values[first..] }
-  @stack.append(List.filled_by(signature.gives, index => Source.output(@calls.size, index)))
-  @calls.push(Call { op, signature, arguments, before: proof_only(before) })
+  at = @made_count
+  edit call = @calls[at]
+  call.arguments = @stack.pop_many(call.signature.takes)
+  call.before = proof_only(before)
+  @stack.append(List.filled_by(call.signature.gives, index => Source.output(at, index)))
+  @made_count += 1
+  prove identical(@made(), start.made() + [@calls[at]])
   prove every source in start.stack.values() {
-    identical(value_of(@calls, source), value_of(start.calls, source))
+    identical(value_of(@made(), source), value_of(start.made(), source))
   }
 
-  prove every at in 0..start.calls.size { is_sound_at(@calls, at, @input_count) }
-  prove is_sound_at(@calls, start.calls.size, @input_count)
+  prove every earlier in 0..at { is_sound_at(@made(), earlier, @input_count) }
+  prove is_sound_at(@made(), at, @input_count)
   prove identical(@state().values, start.state().values[..first] + called(op, before).values)
 }
 
@@ -218,26 +221,36 @@ pub spec fn Dataflow.work(self) -> [Op] { @calls.map(call => call.op) }
 
 pub spec fn Dataflow.is_sound(self) -> Bool { are_sound(@calls, @stack, @input_count) }
 
-spec fn Runner.state(self) -> State<Op> { state_of(@calls, @stack.values()) }
+spec fn Runner.made(self) -> [Call<Op>] { @calls[..min(@made_count, @calls.size)] }
 
-spec fn Runner.work(self) -> [Op] { @calls.map(call => call.op) }
+spec fn Runner.state(self) -> State<Op> { state_of(@made(), @stack.values()) }
 
-spec fn Runner.is_sound(self) -> Bool { are_sound(@calls, @stack.values(), @input_count) }
+spec fn Runner.is_sound(self) -> Bool {
+  @made_count <= @calls.size and are_sound(@made(), @stack.values(), @input_count)
+}
 
-// The next call's signature is this operation's.
-spec fn Runner.expects(self, op: Op) -> Bool { @signatures.get(@calls.size) == op.signature() }
+// The next call is of this operation.
+spec fn Runner.expects(self, op: Op) -> Bool {
+  @calls.get(@made_count) is some(call)
+    and identical(call.op, op)
+    and call.signature == op.signature()
+}
 
-// Later steps only add calls, so a source in a register keeps its value.
+// Later steps only give more calls their arguments, so a source in a register keeps its value.
 spec fn Runner.keeps_calls(self, before: Runner<Op>) -> Bool {
-  before.calls.size <= @calls.size and identical(@calls[..before.calls.size], before.calls)
+  @calls.size == before.calls.size and every at, call in before.calls {
+    identical(@calls[at].op, call.op)
+      and @calls[at].signature == call.signature
+      and if at < before.made_count { identical(@calls[at], call) }
+  }
 }
 
 // The stack is the state's, and each register has the source of the value that it has there.
 spec fn Runner.reaches(self, registers: Map<Size, Source>, state: MachineState<Op>) -> Bool {
   identical(@state(), state.stack) and every register: Size {
     if registers.get(register) is some(source) {
-      is_made_before(@calls, source, @calls.size, @input_count)
-        and identical(state.registers.get(register), some(value_of(@calls, source)))
+      is_made_before(@made(), source, @made_count, @input_count)
+        and identical(state.registers.get(register), some(value_of(@made(), source)))
     } else {
       not state.registers.has(register)
     }
@@ -301,34 +314,19 @@ spec fn begins_with<Op: Operation>(work: [Op], start: [Op]) -> Bool {
 
 // If code has enough inputs, so do its first few instructions. They make its first few calls.
 proof fn first_instructions_run<Op: Operation>(
-  code: [Instruction<Op>],
+  code: [MachineInstruction<Op>],
   input_count: Int,
   count: Int,
 ) {
   require 0 <= count <= code.size
   decreases code.size
-  claim if run(code, input_count) is not none { run(code[..count], input_count) is not none }
-  claim begins_with(work_of_code(code), work_of_code(code[..count]))
-
-  if count < code.size {
-    first_instructions_run(code[..code.size - 1], input_count, count)
-  }
-}
-
-proof fn first_machine_instructions_run<Op: Operation>(
-  code: [MachineInstruction<Op>],
-  stack: [Value<Op>],
-  count: Int,
-) {
-  require 0 <= count <= code.size
-  decreases code.size
-  claim if run_machine_on(code, stack) is not none {
-    run_machine_on(code[..count], stack) is not none
+  claim if run_machine(code, input_count) is not none {
+    run_machine(code[..count], input_count) is not none
   }
 
   claim begins_with(work_of_machine_code(code), work_of_machine_code(code[..count]))
 
   if count < code.size {
-    first_machine_instructions_run(code[..code.size - 1], stack, count)
+    first_instructions_run(code[..code.size - 1], input_count, count)
   }
 }

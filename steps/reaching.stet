@@ -1,77 +1,69 @@
-// Follows the height of the stack through some code, without keeping any of its values. This is the
-// only place where opening or counting code asks for a signature, which may be slow to work out.
+// Counts the inputs that code reaches for and the values that it holds, by following the height of
+// the stack. It keeps none of the values.
 import ../meaning {
   machine_runs_within, run, run_machine_on, runs_within, stores_before_loading, stores_to,
-  work_of_code, work_of_machine_code,
 }
 import ../stacktrees { Instruction, MachineInstruction, Operation, Signature }
 
 // How many inputs some instructions reach for, how many values they leave in their place, and the
 // most that they hold when they start on just those inputs. Each instruction's counts fit in an
 // Int, but their sums may not.
-pub data Reach {
-  inputs: i128 = 0,
-  height: i128 = 0,
-  peak: i128 = 0,
-  keeps_signatures: Bool,
-  signatures: List<Signature> = [],  // Those of the calls, in order, if they're kept.
-}
+pub data Reach { inputs: i128 = 0, height: i128 = 0, peak: i128 = 0 }
 
 pub inline fn Reach.input_count(self) -> Int { Int(min(@inputs, Int.max_value())) }
 
 pub inline fn Reach.value_count(self) -> Int { Int(min(@peak, Int.max_value())) }
 
-pub fn reach_of<Op: Operation>(code: [Instruction<Op>], keeps_signatures: Bool = false) -> Reach {
+pub fn reach_of<Op: Operation>(code: [Instruction<Op>]) -> Reach {
   claim result.is_bounded(code.size) and result.is_of(code)
-  claim if keeps_signatures { are_signatures_of(result.signatures, work_of_code(code)) }
 
-  var reach = Reach { keeps_signatures }
+  var reach = Reach {}
   for at, instruction in code {
     invariant reach.is_bounded(at)
     invariant reach.is_of(code[..at])
-    invariant if keeps_signatures {
-      are_signatures_of(reach.signatures, work_of_code(code[..at]))
-    }
 
-    reach.step(instruction)
+    reach.step(instruction, op => op.signature())
   }
 
   reach
 }
 
-pub fn machine_reach_of<Op: Operation>(
-  code: [MachineInstruction<Op>],
-  keeps_signatures: Bool = false,
-) -> Reach {
+pub fn machine_reach_of<Op: Operation>(code: [MachineInstruction<Op>]) -> Reach {
   claim result.is_bounded(code.size)
   claim if stores_before_loading(code) { result.is_of_machine_code(code) }
-  claim if keeps_signatures {
-    are_signatures_of(result.signatures, work_of_machine_code(code))
-  }
 
-  var reach = Reach { keeps_signatures }
+  var reach = Reach {}
   for at, instruction in code {
     invariant reach.is_bounded(at)
     invariant if stores_before_loading(code) { reach.is_of_machine_code(code[..at]) }
-    invariant if keeps_signatures {
-      are_signatures_of(reach.signatures, work_of_machine_code(code[..at]))
-    }
 
-    match instruction {
-      :plain(plain) => reach.step(plain)
-      :store(_) => reach.add(1, 0)
-      :load(_) => reach.add(0, 1)
-    }
+    reach.machine_step(instruction, op => op.signature())
   }
 
   reach
 }
 
-inline fn Reach.step<Op: Operation>(edit self, instruction: Instruction<Op>) {
+pub inline fn Reach.machine_step<Op: Operation>(
+  edit self,
+  instruction: MachineInstruction<Op>,
+  signature_of: fn(Op) -> Signature,
+) {
+  match instruction {
+    :plain(plain) => @step(plain, signature_of)
+    :store(_) => @add(1, 0)
+    :load(_) => @add(0, 1)
+  }
+}
+
+// A signature may be slow to work out, so this asks the caller, who may want to keep it.
+pub inline fn Reach.step<Op: Operation>(
+  edit self,
+  instruction: Instruction<Op>,
+  signature_of: fn(Op) -> Signature,
+) {
   match instruction {
     :apply(op) => {
-      signature = op.signature()
-      if @keeps_signatures { @signatures.push(signature) }
+      signature = signature_of(op)
       @add(signature.takes, signature.gives)
     }
     :drop => @add(1, 0)
@@ -95,10 +87,6 @@ inline fn Reach.add(edit self, takes: Int, gives: Int) {
 
   @height += gives - takes
   @peak = max(@peak, @height)
-}
-
-pub spec fn are_signatures_of<Op: Operation>(signatures: [Signature], work: [Op]) -> Bool {
-  signatures.size == work.size and every at, op in work { signatures[at] == op.signature() }
 }
 
 // No instruction reaches for more than 2^57 values, or leaves more than 2^58.
