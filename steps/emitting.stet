@@ -80,7 +80,8 @@ fn Emitter.apply(edit self, op: Op, frame: ProofOnly<Frame<Op>>) {
   @height = to_size(@height - op.signature().takes + op.signature().gives)
 }
 
-// The operands are already where their slots belong, but those that nothing uses have to go.
+// The operands are already where their slots belong, but the unused ones have to go, unless
+// they're kept.
 fn Emitter.define_slots(edit self, count: Size, cursor: Cursor<Op>, before: ProofOnly<Cursor<Op>>) {
   proved require @is_level_with(before) and cursor.follows(before, :define(count))
   claim @is_level_with(cursor)
@@ -89,14 +90,14 @@ fn Emitter.define_slots(edit self, count: Size, cursor: Cursor<Op>, before: Proo
   spec frame = before.frame
   proof held_after_adding(frame.slots, frame.operands.values, @positions.is_removed, count)
   end = cursor.defined_count
-  for slot in reverse end - count..end {
+  for slot in reverse max(end - count, @kept_count)..end {
     invariant @reaches(cursor.frame) and @positions.is_removed.size == cursor.uses_left.size
     invariant identical(work_of_code(@code), work_of_code(old @code))
     invariant every other, is_removed in @positions.is_removed {
       is_removed == ((other < end - count or slot <= other < end) and not @is_needed(other, cursor))
     }
 
-    if @is_needed(slot, cursor) { continue }
+    if cursor.uses_left[slot] > 0 { continue }
     @move_to_top(slot, cursor.frame)
     proof first_stay(@positions.is_removed, end, @kept_count)
     @emit(:drop, proof_only(frame.input_count))
