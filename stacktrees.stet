@@ -215,6 +215,7 @@ pub fn to_code<Op: Operation>(trees: Trees<Op>) -> List<Instruction<Op>> fails I
   plain_code_of(flattening.flatten(trees))
 }
 
+// Both kinds of code are made from the same steps, so the trees are only flattened once.
 fn plain_code_of<Op: Operation>(flat: Flat<Op>) -> List<Instruction<Op>> {
   proved require flat.is_sound()
 
@@ -236,8 +237,7 @@ pub data Machine {
 // Returns code that does what the trees do, and that the machine can run. That's the code from
 // `to_code` if the machine has all of its shuffles. Otherwise it keeps inputs and temporaries in
 // registers, apart from those whose only load would come straight after their store. That code is
-// the same for every machine, and a machine is only refused it for lack of a register that it
-// names.
+// the same for every machine, and any machine that has the registers in it gets it.
 pub fn to_machine_code<Op: Operation>(
   trees: Trees<Op>,
   machine: Machine,
@@ -246,7 +246,7 @@ pub fn to_machine_code<Op: Operation>(
   claim if to_code(trees) fails InvalidTrees(reason) {
     fails InvalidTrees(refusal) and refusal == reason
   } else {
-    never (fails InvalidTrees(_))
+    never fails InvalidTrees(_)
   }
 
   // It refuses other trees only if there aren't enough registers, and then says what's enough.

@@ -20,13 +20,18 @@ pub fn Cursor.new(flat: Flat<Op>) -> Cursor<Op> {
 pub inline fn Cursor.pass(edit self, flat: Flat<Op>, at: Size) {
   proved require flat.is_sound() and at < flat.steps.size and @is_at(flat, at)
   claim @is_at(flat, at + 1) and @follows(old self, flat.steps[at])
+  claim @uses_left.sum() == (old @uses_left).sum() - flat.steps[at].use_count()
 
   proof first_steps_run(flat.steps, flat.input_count, at + 1)
   match flat.steps[at] {
     :use(slot) => @uses_left[slot] -= 1
     :apply(_) => {}
     :define(count) => @defined_count += count
-    :keep(count) => for slot in 0..count { @uses_left[slot] -= 1 }
+    :keep(count) => for slot in 0..count {
+      invariant @uses_left.sum() == (old @uses_left).sum() - slot
+
+      @uses_left[slot] -= 1
+    }
   }
 
   @frame = proof_only(after_step(@frame, flat.steps[at]) else @frame)
@@ -51,5 +56,7 @@ pub spec fn Cursor.follows(self, before: Cursor<Op>, step: Step<Op>) -> Bool {
     and before.defined_count == before.frame.slots.size
     and @defined_count == @frame.slots.size <= @uses_left.size == before.uses_left.size
     and @frame.has_input_slots()
-    and every slot, count in @uses_left { count == before.uses_left[slot] - Int(step.reads(slot)) }
+    and every slot, count in @uses_left {
+      count == before.uses_left[slot] - Int(step.uses_slot(slot))
+    }
 }

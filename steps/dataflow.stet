@@ -47,6 +47,7 @@ pub fn dataflow_of<Op: Operation>(code: [Instruction<Op>]) -> Dataflow<Op> {
     invariant are_calls_of(runner.calls, work_of_code(code))
     invariant runner.made_count == work_of_code(code[..at]).size
 
+    // The lemma is about code with registers, and plain code is such code that uses none.
     proof first_instructions_run(as_machine_code(code), input_count, at + 1)
     proof plain_code_means_the_same(code[..at + 1], input_count)
     runner.step(instruction)

@@ -121,7 +121,7 @@ fn Emitter.move_to_top(edit self, slot: Size, frame: ProofOnly<Frame<Op>>) {
 }
 
 // No instruction gets into the code unless it leaves the kept inputs alone.
-fn Emitter.emit(edit self, take instruction: Instruction<Op>, input_count: ProofOnly<Int>) {
+fn Emitter.emit(edit self, take instruction: Instruction<Op>, input_count: ProofOnly<Size>) {
   proved require leaves_in_place(@code, input_count, @kept_count)
   proved require run(@code, input_count) is some(state)
     and @kept_count + moved_by(instruction) <= state.values.size

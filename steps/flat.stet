@@ -5,14 +5,13 @@ import ../stacktrees { Operation }
 // The steps work on a stack of operands, which starts as the inputs, and on a list of slots. The
 // first step defines a slot for each input, and each statement ends by defining one for each value.
 pub type Step<Op: Operation> =
-  | use(Size)  // Pushes a slot's value.
   | apply(Op)
+  | use(Size)     // Pushes a slot's value.
   | define(Size)  // Moves all of the operands, which are this many, to new slots.
   | keep(Size)    // Begins the results with this many inputs, in order. No later step takes them.
 
 // `use_counts` says how often each slot is used, and keeping an input counts as a use. `kept_count`
-// is that of the `keep` step, since plain code has to know from the start which inputs mustn't
-// move.
+// is the `keep` step's count, since plain code has to know from the start which inputs can't move.
 pub data Flat<Op: Operation> {
   input_count: Size,
   kept_count: Size,
@@ -66,8 +65,9 @@ pub fn Flat.add_keep(edit self, count: Size) {
 
 // The claims are written in terms of these definitions.
 
+// Where some steps have got to.
 pub spec data Frame<Op: Operation> {
-  input_count: Int,
+  input_count: Size,
   kept_count: Int,
   slots: List<Value<Op>>,
   operands: State<Op>,
@@ -78,16 +78,16 @@ pub spec fn Frame.stack(self) -> State<Op> { above_inputs(@kept_count, @operands
 
 // The first slots hold the inputs.
 pub spec fn Frame.has_input_slots(self) -> Bool {
-  0 <= @input_count <= @slots.size
+  @input_count <= @slots.size
     and every number in 0..@input_count { identical(@slots[number], Value<Op>.input(number)) }
 }
 
-pub spec fn first_frame<Op: Operation>(input_count: Int) -> Frame<Op> {
+pub spec fn first_frame<Op: Operation>(input_count: Size) -> Frame<Op> {
   operands = State<Op> { values: inputs<Op>(input_count), effects: [] }
   Frame<Op> { input_count, kept_count: 0, slots: [], operands }
 }
 
-pub spec fn run_steps<Op: Operation>(steps: [Step<Op>], input_count: Int) -> Frame<Op>? {
+pub spec fn run_steps<Op: Operation>(steps: [Step<Op>], input_count: Size) -> Frame<Op>? {
   claim if result is some(frame) {
     frame.input_count == input_count and frame.slots.size == slot_count_of(steps)
   }
@@ -122,7 +122,7 @@ pub spec fn after_step<Op: Operation>(frame: Frame<Op>, step: Step<Op>) -> Frame
   }
 }
 
-pub spec fn Step.reads(self, slot: Int) -> Bool {
+pub spec fn Step.uses_slot(self, slot: Int) -> Bool {
   match self {
     :use(used) => used == slot
     :keep(count) => 0 <= slot < count
@@ -130,8 +130,12 @@ pub spec fn Step.reads(self, slot: Int) -> Bool {
   }
 }
 
+pub spec fn Step.use_count(self) -> Int {
+  if self is :keep(count) { count } else { Int(self is :use(_)) }
+}
+
 pub spec fn uses_of<Op: Operation>(steps: [Step<Op>], slot: Int) -> Int {
-  steps.count(step => step.reads(slot))
+  steps.count(step => step.uses_slot(slot))
 }
 
 pub spec fn slot_count_of<Op: Operation>(steps: [Step<Op>]) -> Int {
@@ -164,8 +168,10 @@ pub spec fn Flat.is_sound(self) -> Bool {
     and frame.kept_count == @kept_count <= @input_count
     and frame.slots.size == @use_counts.size
     and (every step in @steps {
-      every slot: Int {
-        if step.reads(slot) { slot < @use_counts.size }
+      match step {
+        :use(slot) => slot < @use_counts.size
+        :keep(count) => count <= min(@kept_count, @use_counts.size)
+        :apply(_) | :define(_) => true
       }
     })
     and every slot, count in @use_counts { count == uses_of(@steps, slot) }
@@ -179,7 +185,7 @@ spec fn Flat.extends(self, before: Flat<Op>, step: Step<Op>) -> Bool {
 }
 
 // If steps can be run, so can the first few, which fill no more slots than all of them do.
-pub proof fn first_steps_run<Op: Operation>(steps: [Step<Op>], input_count: Int, count: Int) {
+pub proof fn first_steps_run<Op: Operation>(steps: [Step<Op>], input_count: Size, count: Int) {
   require 0 <= count <= steps.size
   decreases steps.size
   claim if run_steps(steps, input_count) is some(last) {

@@ -42,6 +42,11 @@ pub proof fn most_live_is_enough<Op: Operation>(flat: Flat<Op>, trees: Trees<Op>
   names_stay(trees.statements, trees.input_count, 0)
   kept_inputs_are_used_once(trees.results, flat.kept_count)
   each_uses_its_names(rest, names)
+  prove every slot, name in names { uses_of(flat.steps, slot) == uses_from(trees, 0, name) } by {
+    prove uses_of([Step<Op>.keep(flat.kept_count)], slot) == Int(slot < flat.kept_count)
+    prove (name is :input(number) and 0 <= number < flat.kept_count) == (slot < flat.kept_count)
+  }
+
   only_defines_count(
     steps,
     [Step<Op>.keep(flat.kept_count)] + steps_of_each(rest, names),
