@@ -179,6 +179,8 @@ fn Flattener.add_operands(edit self, expressions: [Expression<Op>], room: Int) f
     invariant evaluate_each(expressions[..at], old @scope, effects) is some(state)
       and state.values.size == at
       and @has_pushed(old self, state)
+
+    // Each expression's steps follow those of the one before it.
     invariant identical(@flat.steps, old @flat.steps + steps_of_each(expressions[..at], @names))
 
     proof first_expressions_run(expressions, old @scope, effects, at + 1)

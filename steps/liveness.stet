@@ -43,10 +43,10 @@ pub proof fn most_live_is_enough<Op: Operation>(flat: Flat<Op>, trees: Trees<Op>
   kept_inputs_are_used_once(trees.results, flat.kept_count)
   each_uses_its_names(rest, names)
   prove every slot, name in names { uses_of(flat.steps, slot) == uses_from(trees, 0, name) } by {
-    prove uses_of([Step<Op>.keep(flat.kept_count)], slot) == Int(slot < flat.kept_count)
     prove (name is :input(number) and 0 <= number < flat.kept_count) == (slot < flat.kept_count)
   }
 
+  // The results define no slot, so the most is reached by the end of the statements.
   only_defines_count(
     steps,
     [Step<Op>.keep(flat.kept_count)] + steps_of_each(rest, names),
@@ -54,7 +54,8 @@ pub proof fn most_live_is_enough<Op: Operation>(flat: Flat<Op>, trees: Trees<Op>
   )
 }
 
-// The same holds of the first `done` statements.
+// The first `done` statements' steps use each slot as often as those statements use its name. So
+// the most slots that are live so far is the most names that are needed.
 proof fn statements_use_their_names<Op: Operation>(trees: Trees<Op>, done: Int) {
   spec names = names_after(trees.statements, trees.input_count)
 
