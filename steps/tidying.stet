@@ -1,5 +1,5 @@
 // Removes shuffles that cancel out, and gives the shallow ones their usual names.
-import ../meaning { State, leaves_in_place, run, stepped, work_of_code }
+import ../meaning { State, leaves_in_place, run, work_of_code }
 import ../stacktrees { Instruction, Operation }
 
 pub fn tidy<Op: Operation>(
