@@ -13,7 +13,8 @@ Each rule about code holds with registers or without.
 4. The trees expect exactly as many inputs as my code reaches for.
 5. The trees are never nested deeper than I asked for.
 6. Trees that make no sense are refused, and never turned into code. All others are accepted, up to
-   1,000 calls deep, unless my machine has fewer registers than are enough, as README.md counts them.
+   1,000 calls deep, unless my machine has fewer registers than are enough, as README.md counts
+   them.
 7. Code for my machine uses only the shuffles, depths and registers that I said it has, and never
    loads a register before storing to it.
 8. Leaving out stores and loads never makes the code longer.
@@ -21,7 +22,8 @@ Each rule about code holds with registers or without.
 10. Code fits a stack with room for the number of values that I'm told, and overflows any smaller
     one.
 11. A conversion's time keeps in step with the number of instructions and values, whatever the shape
-    of my code. A huge register number, or a huge count of registers, costs no more than a small one.
+    of my code. A huge register number, or a huge count of registers, costs no more than a small
+    one.
 12. Opening code as trees, or counting its inputs or values, asks for each instruction's signature
     just once.
 13. Whatever is saved without a failure reads back equal, if my operations do.
